@@ -1,0 +1,18 @@
+# Notes
+
+## Open questions about the spec
+- **Is a repeated or late message a gap?** The spec only speaks of gaps. Here any message that isn't
+  the next one stops the reader until a reset, and a reset is accepted whatever its number, so that
+  a reader can follow a writer that has restarted. The price is that a reset which arrives twice
+  yields its record twice, under the same sequence number.
+- **What does "cheapest" count?** Here it's the bytes in the messages, with resets at the interval
+  that the trainer is given. The size of the rule itself isn't counted, since no message carries it.
+
+## Rules that must always hold
+1. Every record that I write is read back exactly, whatever rules I chose.
+2. A value that I left out is read as absent, and never as unchanged, zero or empty.
+3. A message starts with a bitmap of the fields that broke their rule, and carries only those.
+4. After a gap, I get nothing until a reset. A lost message never gives me a wrong record.
+5. Whenever I join, the next reset lets me in, and it's never further off than the reset interval.
+6. No rule would send a field of my sample in fewer bytes than the one that the trainer suggests.
+7. No bytes that arrive can crash my reader.

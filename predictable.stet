@@ -1,0 +1,3 @@
+// Encodes a stream of similar records by leaving out every field that follows its rule.
+
+pub module
