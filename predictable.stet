@@ -1,3 +1,13 @@
 // Encodes a stream of similar records by leaving out every field that follows its rule.
 
 pub module
+
+import ./src/schema
+
+pub type Value = schema.Value
+pub type Kind = schema.Kind
+pub type Rule = schema.Rule
+pub type Field = schema.Field
+pub type Schema = schema.Schema
+pub type BadSchema = schema.BadSchema
+pub type BadRecord = schema.BadRecord

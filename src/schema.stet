@@ -1,0 +1,82 @@
+// What a stream's records look like, and which rule predicts each of their fields.
+
+// One field of one record. Any field may be absent, which isn't the same as 0 or an empty text.
+pub type Value = absent | int(Int) | text(Text) | bytes(List<u8>)
+
+// What a field holds when it isn't absent.
+pub type Kind = int | text | bytes
+
+// How a field is predicted, and what's sent when the prediction is wrong.
+pub type Rule =
+  | default(Value)  // Predicts this value, and otherwise sends the whole value.
+  | copy  // Predicts the previous value, and otherwise sends the whole value.
+  | increment(Int)  // Predicts the previous number plus this step, and otherwise sends it whole.
+  | difference  // Predicts the previous number, and otherwise sends how far it moved.
+  | ending  // Predicts the previous text or bytes, and otherwise sends the ending that changed.
+
+pub data Field { name: Text, kind: Kind, rule: Rule = :copy }
+
+// The fields of a record, in order. A writer and its readers need the same schema.
+pub type Schema { pub readonly fields: List<Field> }
+  claim every field in @fields { field.rule.suits(field.kind) }
+
+// Why a list of fields isn't a schema. Each case has the name of the field at fault.
+pub type BadSchema = duplicate_name(Text) | unsuitable_rule(Text)
+
+BadSchema is Shown {
+  fn text(self) -> Text {
+    match self {
+      :duplicate_name(name) => "two fields are named {name}"
+      :unsuitable_rule(name) => "the rule for {name} doesn't suit its kind"
+    }
+  }
+}
+
+// Why a record doesn't fit a schema.
+pub type BadRecord = wrong_size(Size) | wrong_kind(Text)
+
+BadRecord is Shown {
+  fn text(self) -> Text {
+    match self {
+      :wrong_size(size) => "the record has {size.with_noun("value", "values")}, not one per field"
+      :wrong_kind(name) => "the value for {name} is of the wrong kind"
+    }
+  }
+}
+
+pub fn Schema.new(take fields: List<Field>) -> Schema fails BadSchema {
+  var names = Set<Text>()
+  for field in fields {
+    if names.has(field.name) { fail :duplicate_name(field.name) }
+    if not field.rule.suits(field.kind) { fail :unsuitable_rule(field.name) }
+    names.add(field.name)
+  }
+
+  Schema { fields }
+}
+
+// Fails unless the record has one value for each field, which is absent or of that field's kind.
+internal fn Schema.check(self, record: [Value]) fails BadRecord {
+  if record.size != @fields.size { fail :wrong_size(record.size) }
+  for i, field in @fields {
+    if not record[i].fits(field.kind) { fail :wrong_kind(field.name) }
+  }
+}
+
+internal fn Value.fits(self, kind: Kind) -> Bool {
+  match self {
+    :absent => true
+    :int(_) => kind == :int
+    :text(_) => kind == :text
+    :bytes(_) => kind == :bytes
+  }
+}
+
+internal fn Rule.suits(self, kind: Kind) -> Bool {
+  match self {
+    :default(value) => value.fits(kind)
+    :copy => true
+    :increment(_) | :difference => kind == :int
+    :ending => kind != :int
+  }
+}

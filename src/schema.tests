@@ -1,0 +1,31 @@
+fn single(kind: Kind, rule: Rule) -> Schema { Schema.new([Field { name: "a", kind, rule }]) }
+
+test "copy and an absent default suit every kind" {
+  rule = each(Rule.copy, Rule.default(:absent))
+  expect single(each(Kind.all), rule).fields[0].rule == rule
+}
+
+test "rules that do arithmetic only suit numbers" {
+  rule = each(Rule.increment(1), Rule.difference, Rule.default(:int(0)))
+  expect single(:int, rule).fields.size == 1
+  expect single(each(Kind.text, Kind.bytes), rule) fails :unsuitable_rule("a")
+}
+
+test "only text and bytes have an ending" {
+  expect single(each(Kind.text, Kind.bytes), :ending).fields.size == 1
+  expect single(:int, :ending) fails :unsuitable_rule("a")
+}
+
+test "two fields can't share a name" {
+  fields: List<Field> = [Field { name: "a", kind: :int }, Field { name: "a", kind: :text }]
+  expect Schema.new(fields) fails :duplicate_name("a")
+}
+
+test "a record needs one value of the right kind for each field" {
+  schema = single(:text, :copy)
+  schema.check([:text("")])
+  schema.check([:absent])
+  expect schema.check([:bytes([])]) fails :wrong_kind("a")
+  expect schema.check([]) fails :wrong_size(0)
+  expect schema.check([:absent, :absent]) fails :wrong_size(2)
+}
