@@ -1,0 +1,135 @@
+// Predicts one field, and writes and reads one that defied its prediction.
+//
+// A field that's sent starts with a code, which is a varint. The code 0 means that it's absent.
+// Any other is one more than a number whose meaning depends on the field:
+//
+//   a number                  its zigzag form
+//   a number, by difference   the zigzag form of how far it moved
+//   text or bytes             their size, and then they follow
+//   the same, by ending       how many bytes to drop, and then a varint size and the new ending
+//
+// Sums and differences wrap around at 64 bits, so any number can follow any other.
+
+import cursor { Cursor }
+import leb128
+import ./damage { Damaged }
+import ./schema { Kind, Rule, Value }
+
+// ## Predicting
+
+internal fn is_predicted(rule: Rule, previous: Value, value: Value) -> Bool {
+  match rule {
+    :default(usual) => value == usual
+    :increment(step) if previous is :int(n) => value is :int(next) and next == n +% step
+    :increment(_) | :copy | :difference | :ending => value == previous
+  }
+}
+
+// Turns the previous value into the one that the rule predicts.
+internal fn predict(rule: Rule, edit value: Value) {
+  match rule {
+    :default(usual) => if value != usual { value = usual }
+    :increment(step) => if value is :int(n) { value = :int(n +% step) }
+    :copy | :difference | :ending => {}
+  }
+}
+
+// The number that a sent number is measured from.
+fn origin(rule: Rule, previous: Value) -> Int {
+  if rule is :difference and previous is :int(n) { n } else { 0 }
+}
+
+fn contents(value: Value) -> [u8] {
+  match value {
+    :text(text) => text.bytes
+    :bytes(bytes) => bytes
+    :absent | :int(_) => []
+  }
+}
+
+// ## Writing
+
+internal fn put_field(edit out: List<u8>, rule: Rule, previous: Value, value: Value) {
+  match value {
+    :absent => out.push(0)
+    :int(n) => put_code(edit out, leb128.zigzag(n -% origin(rule, previous)))
+    :text(_) | :bytes(_) => put_contents(edit out, rule, contents(previous), contents(value))
+  }
+}
+
+fn put_contents(edit out: List<u8>, rule: Rule, previous: [u8], bytes: [u8]) {
+  if rule is :ending {
+    kept = previous.common_prefix(bytes).size
+    put_code(edit out, u64(previous.size - kept))
+    cursor.put_length_prefixed(edit out, bytes[kept..])
+  } else {
+    put_code(edit out, u64(bytes.size))
+    out.extend(bytes)
+  }
+}
+
+// Appends n + 1 as a varint. That can take 65 bits, so the lowest seven are split off first.
+fn put_code(edit out: List<u8>, n: u64) {
+  code = i128(n) + 1
+  if code < 128 {
+    out.push(u8(code))
+  } else {
+    out.push(u8(128 + code % 128))
+    leb128.put(edit out, u64(code / 128))
+  }
+}
+
+// ## Reading
+
+// Turns the previous value into the one that comes next in the input.
+internal fn read_field(edit input: Cursor, kind: Kind, rule: Rule, edit value: Value) {
+  n = read_code(edit input) else {
+    value = :absent
+    return
+  }
+
+  if kind == :int {
+    value = :int(origin(rule, value) +% leb128.from_zigzag(n))
+    return
+  }
+
+  // The previous value's memory is reused, so a steady stream doesn't allocate.
+  var bytes = into_contents(replace(edit value, :absent))
+  read_contents(edit input, rule, n, edit bytes)
+
+  // An ending can start in the middle of a character, so it's the whole text that's validated.
+  value = if kind == :text {
+    :text(bytes.into_text() else fail Damaged.invalid_text)
+  } else {
+    :bytes(bytes)
+  }
+}
+
+fn into_contents(take value: Value) -> List<u8> {
+  match take value {
+    :text(text) => text.into_bytes()
+    :bytes(bytes) => bytes
+    :absent | :int(_) => []
+  }
+}
+
+// Reads what follows the code for n, and applies it to the previous bytes.
+fn read_contents(edit input: Cursor, rule: Rule, n: u64, edit bytes: List<u8>) {
+  if rule is :ending {
+    if n > u64(bytes.size) { fail Damaged.ending_too_long }
+    bytes.truncate(bytes.size - Int(n))
+    bytes.extend(input.length_prefixed())
+  } else {
+    if n > u64(input.remaining()) { fail Damaged.truncated }
+    bytes.clear()
+    bytes.extend(input.bytes(Int(n)))
+  }
+}
+
+// Returns the number that put_code was given, or none for the code 0.
+fn read_code(edit input: Cursor) -> u64? {
+  first = input.u8()
+  code = if first < 128 { i128(first) } else { i128(first - 128) + 128 * i128(input.varint()) }
+  if code == 0 { return none }
+  u64.of(code - 1) else fail Damaged.number_too_large
+}
