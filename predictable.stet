@@ -2,7 +2,9 @@
 
 pub module
 
+import ./src/message
 import ./src/schema
+import ./src/writer
 
 pub type Value = schema.Value
 pub type Kind = schema.Kind
@@ -11,3 +13,7 @@ pub type Field = schema.Field
 pub type Schema = schema.Schema
 pub type BadSchema = schema.BadSchema
 pub type BadRecord = schema.BadRecord
+
+pub type Writer = writer.Writer
+pub type Sequence = message.Sequence
+pub type ResetInterval = message.ResetInterval

@@ -1,0 +1,77 @@
+// Turns records into messages.
+
+import leb128
+import ./field_codec
+import ./message { ResetInterval, Sequence, Stamp }
+import ./schema { BadRecord, Schema, Value }
+
+// The sending end of one stream.
+pub type Writer {
+  pub readonly schema: Schema,
+  pub readonly reset_every: ResetInterval,
+  pub readonly next_sequence: Sequence,
+  until_reset: Int,  // How many messages come before the next reset.
+  previous: List<Value>,
+}
+  claim @previous.size == @schema.fields.size
+  claim 0 <= @until_reset < @reset_every
+
+// The first message is a reset. A writer that takes over from another, as after a restart, should
+// start at a number that the other never used, or a reader could take the two for one stream.
+pub fn Writer.new(
+  take schema: Schema,
+  reset_every: ResetInterval = message.default_reset_interval,
+  first_sequence: Sequence = 0,
+) -> Writer {
+  previous = List.filled(schema.fields.size, Value.absent)
+  Writer { schema, reset_every, next_sequence: first_sequence, until_reset: 0, previous }
+}
+
+// Returns the message for a record, which has one value for each of the schema's fields.
+pub fn Writer.write(edit self, record: [Value]) -> List<u8> fails BadRecord {
+  var out = List<u8>()
+  @write_to(edit out, record)
+  out
+}
+
+// Appends that message to `out`, so that one buffer can be used again and again. If the record is
+// refused, neither the writer nor `out` is changed.
+pub fn Writer.write_to(edit self, edit out: List<u8>, record: [Value]) fails BadRecord {
+  @schema.check(record)
+
+  stamp = Stamp { sequence: @next_sequence, is_reset: @until_reset == 0 }
+  if stamp.is_reset {
+    for edit value in @previous { value = :absent }
+  }
+
+  put_message(edit out, @schema, stamp, edit @previous, record)
+  @next_sequence = message.next_sequence(@next_sequence)
+  @until_reset = (if stamp.is_reset { @reset_every } else { @until_reset }) - 1
+}
+
+// Makes the next message a reset, as when a reader is known to have joined or to have lost its
+// place. The interval starts again from there.
+pub fn Writer.reset(edit self) { @until_reset = 0 }
+
+// Appends a message, and leaves its record in `previous`.
+fn put_message(
+  edit out: List<u8>,
+  schema: Schema,
+  stamp: Stamp,
+  edit previous: [Value],
+  record: [Value],
+) {
+  require previous.size == schema.fields.size, record.size == schema.fields.size
+
+  start = out.size
+  out.grow_by(message.bitmap_size(record.size), 0)
+  leb128.put(edit out, stamp.number())
+  for i, field in schema.fields {
+    if not field_codec.is_predicted(field.rule, previous[i], record[i]) {
+      message.set_bit(edit out[start..], i)
+      field_codec.put_field(edit out, field.rule, previous[i], record[i])
+    }
+
+    previous[i] = record[i]
+  }
+}
