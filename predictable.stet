@@ -2,7 +2,9 @@
 
 pub module
 
+import ./src/damage
 import ./src/message
+import ./src/reader
 import ./src/schema
 import ./src/writer
 
@@ -17,3 +19,6 @@ pub type BadRecord = schema.BadRecord
 pub type Writer = writer.Writer
 pub type Sequence = message.Sequence
 pub type ResetInterval = message.ResetInterval
+
+pub type Reader = reader.Reader
+pub type Damaged = damage.Damaged

@@ -8,6 +8,8 @@ pub type Damaged =
   | number_too_large
   | ending_too_long  // It drops more bytes than the previous value had.
   | invalid_text
+  | unknown_field  // The bitmap has a bit for a field that the schema doesn't have.
+  | trailing_bytes
 
 Damaged is Shown {
   fn text(self) -> Text {
@@ -16,6 +18,8 @@ Damaged is Shown {
       :number_too_large => "the message has a number that's too large"
       :ending_too_long => "the message replaces an ending that's longer than the previous value"
       :invalid_text => "the message has text that isn't UTF-8"
+      :unknown_field => "the message's bitmap names a field that the schema doesn't have"
+      :trailing_bytes => "the message has bytes after its last field"
     }
   }
 }

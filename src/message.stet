@@ -19,6 +19,14 @@ internal data Stamp { sequence: Sequence, is_reset: Bool }
 
 internal fn Stamp.number(self) -> u64 { 2 * u64(@sequence) + u64(@is_reset) }
 
+internal fn Stamp.of(number: u64) -> Stamp {
+  Stamp { sequence: Int(number / 2), is_reset: number % 2 == 1 }
+}
+
+internal fn Stamp.follows(self, latest: Sequence?) -> Bool {
+  latest is some(sequence) and @sequence == next_sequence(sequence)
+}
+
 // A stream may start at any number, so the largest is followed by 0.
 internal fn next_sequence(sequence: Sequence) -> Sequence {
   if sequence == Int.max_value() { 0 } else { sequence + 1 }
@@ -30,4 +38,21 @@ internal fn set_bit(edit bitmap: [u8], index: Size) {
   require index / 8 < bitmap.size
 
   bitmap[index / 8] |= u8(1) << (index % 8)
+}
+
+internal fn has_bit(bitmap: [u8], index: Size) -> Bool {
+  require index / 8 < bitmap.size
+
+  (bitmap[index / 8] >> (index % 8)) & 1 == 1
+}
+
+// Whether a bit after the last field's is set.
+internal fn has_spare_bits(bitmap: [u8], field_count: Size) -> Bool {
+  require bitmap.size == bitmap_size(field_count)
+
+  for index in field_count..8 * bitmap.size {
+    if has_bit(bitmap, index) { return true }
+  }
+
+  false
 }
