@@ -2,7 +2,7 @@
 
 import cursor
 
-// Why some bytes aren't a message.
+// Why some bytes aren't a message of the reader's schema.
 pub type Damaged =
   | truncated
   | number_too_large
@@ -10,6 +10,7 @@ pub type Damaged =
   | invalid_text
   | unknown_field  // The bitmap has a bit for a field that the schema doesn't have.
   | trailing_bytes
+  | other_schema  // It's a reset whose fingerprint isn't that of the reader's schema.
 
 Damaged is Shown {
   fn text(self) -> Text {
@@ -20,6 +21,7 @@ Damaged is Shown {
       :invalid_text => "the message has text that isn't UTF-8"
       :unknown_field => "the message's bitmap names a field that the schema doesn't have"
       :trailing_bytes => "the message has bytes after its last field"
+      :other_schema => "the message was written with another schema"
     }
   }
 }

@@ -1,8 +1,9 @@
 // The layout of a message, which the writer and the reader share:
 //
-//   the bitmap   a bit for each field, lowest first, which is set if the field is sent
-//   the stamp    a varint: twice the sequence number, plus 1 in a reset
-//   the fields   those whose bits are set, in order, as field_codec.stet writes them
+//   the bitmap        a bit for each field, lowest first, which is set if the field is sent
+//   the stamp         a varint: twice the sequence number, plus 1 in a reset
+//   the fingerprint   the schema's, in four bytes with the highest first, and only in a reset
+//   the fields        those whose bits are set, in order, as field_codec.stet writes them
 //
 // A reset is written as though every field of the previous record had been absent, so it depends on
 // no earlier message.

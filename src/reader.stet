@@ -52,6 +52,7 @@ fn read_message(bytes: [u8], schema: Schema, latest: Sequence?, edit values: [Va
   bitmap = input.bytes(message.bitmap_size(values.size))
   stamp = Stamp.of(input.varint())
   if stamp.is_reset {
+    if input.be32() != schema.fingerprint { fail Damaged.other_schema }
     for edit value in values { value = :absent }
   } else if not stamp.follows(latest) {
     return none

@@ -92,6 +92,15 @@ test "a message with more than its fields is refused" {
   expect reader.sequence is none
 }
 
+test "a reader with other rules yields nothing" {
+  var fields = copy events().fields
+  fields[0].rule = :increment(2)
+  var reader = Reader.new(Schema.new(fields))
+  messages = stream()
+  expect reader.read(messages[0]) fails :other_schema
+  expect reader.read(messages[1]) is none
+}
+
 test "a reader recovers from any bytes at the next reset" (noise: List<List<u8>>) {
   var reader = Reader.new(events())
   messages = stream()

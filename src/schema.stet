@@ -1,5 +1,8 @@
 // What a stream's records look like, and which rule predicts each of their fields.
 
+import json { Json }
+import ./fingerprint
+
 // One field of one record. Any field may be absent, which isn't the same as 0 or an empty text.
 pub type Value = absent | int(Int) | text(Text) | bytes(List<u8>)
 
@@ -16,8 +19,14 @@ pub type Rule =
 
 pub data Field { name: Text, kind: Kind, rule: Rule = :copy }
 
+// A list of fields can be saved or sent as JSON, which is how trained rules reach a reader.
+pub Field is Json
+
 // The fields of a record, in order. A writer and its readers need the same schema.
-pub type Schema { pub readonly fields: List<Field> }
+pub type Schema {
+  pub readonly fields: List<Field>,
+  pub readonly fingerprint: u32,  // A checksum of the fields, which each reset carries.
+}
   claim every field in @fields { field.rule.suits(field.kind) }
 
 // Why a list of fields isn't a schema. Each case has the name of the field at fault.
@@ -52,7 +61,7 @@ pub fn Schema.new(take fields: List<Field>) -> Schema fails BadSchema {
     names.add(field.name)
   }
 
-  Schema { fields }
+  Schema { fingerprint: fingerprint.of(fields), fields }
 }
 
 // Fails unless the record has one value for each field, which is absent or of that field's kind.

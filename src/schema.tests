@@ -29,3 +29,19 @@ test "a record needs one value of the right kind for each field" {
   expect schema.check([]) fails :wrong_size(0)
   expect schema.check([:absent, :absent]) fails :wrong_size(2)
 }
+
+test "a schema's fields can be sent as JSON" {
+  saved =
+    `[{"name":"id","kind":"int","rule":{"increment":1}},{"name":"a","kind":"text","rule":"copy"}]`
+  fields: List<Field> = [
+    Field { name: "id", kind: :int, rule: :increment(1) },
+    Field { name: "a", kind: :text },
+  ]
+
+  expect json.encode(fields) == saved
+  expect json.decode<List<Field>>(saved) == fields
+}
+
+test "any field comes back from JSON unchanged" (field: Field) {
+  expect json.decode<Field>(json.encode(field)) == field
+}

@@ -66,6 +66,7 @@ fn put_message(
   start = out.size
   out.grow_by(message.bitmap_size(record.size), 0)
   leb128.put(edit out, stamp.number())
+  if stamp.is_reset { out.put_be32(schema.fingerprint) }
   for i, field in schema.fields {
     if not field_codec.is_predicted(field.rule, previous[i], record[i]) {
       message.set_bit(edit out[start..], i)

@@ -24,7 +24,7 @@ fn stamps(edit writer: Writer, count: Size) -> List<u8> {
 test "a message carries only the fields that defied prediction" {
   var writer = Writer.new(trades())
   expect writer.write([:int(1), :text("X"), :int(5), :int(50), :text("AB")])
-    == [0b11101, 1, 3, 11, 101, 1, 2, 'A', 'B']
+    == concat([[0b11101, 1], trades().fingerprint.be_bytes(), [3, 11, 101, 1, 2, 'A', 'B']])
   expect writer.write([:int(2), :text("X"), :int(5), :int(50), :text("AB")]) == [0, 2]
   expect writer.write([:int(3), :text("Y"), :int(5), :int(49), :text("AC")])
     == [0b11010, 4, 2, 'Y', 2, 2, 1, 'C']
