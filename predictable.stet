@@ -6,6 +6,7 @@ import ./src/damage
 import ./src/message
 import ./src/reader
 import ./src/schema
+import ./src/trainer
 import ./src/writer
 
 pub type Value = schema.Value
@@ -22,3 +23,15 @@ pub type ResetInterval = message.ResetInterval
 
 pub type Reader = reader.Reader
 pub type Damaged = damage.Damaged
+
+pub type BadSample = trainer.BadSample
+
+// Returns how many bytes each field would take, if a new writer were given the sample. That leaves
+// out the bitmaps, sequence numbers and fingerprints, which no rule changes.
+pub fn costs(
+  schema: Schema,
+  sample: [List<Value>],
+  reset_every: ResetInterval = message.default_reset_interval,
+) -> List<Int> fails BadSample {
+  trainer.costs(schema, sample, reset_every)
+}
