@@ -26,6 +26,17 @@ pub type Damaged = damage.Damaged
 
 pub type BadSample = trainer.BadSample
 
+// Returns the same fields, each with the rule that would send it in the fewest bytes if a new
+// writer were given the sample. A field keeps its rule unless another is cheaper. Pass the reset
+// interval that the writer will have, since frequent resets favor a default.
+pub fn train(
+  schema: Schema,
+  sample: [List<Value>],
+  reset_every: ResetInterval = message.default_reset_interval,
+) -> Schema fails BadSample {
+  trainer.train(schema, sample, reset_every)
+}
+
 // Returns how many bytes each field would take, if a new writer were given the sample. That leaves
 // out the bitmaps, sequence numbers and fingerprints, which no rule changes.
 pub fn costs(

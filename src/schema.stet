@@ -64,6 +64,15 @@ pub fn Schema.new(take fields: List<Field>) -> Schema fails BadSchema {
   Schema { fingerprint: fingerprint.of(fields), fields }
 }
 
+// The same fields, each with a new rule.
+internal fn Schema.with_rules(self, rules: [Rule]) -> Schema {
+  require rules.size == @fields.size
+  require every i, field in @fields { rules[i].suits(field.kind) }
+
+  fields = List.filled_by(rules.size, i => Field { ..@fields[i], rule: rules[i] })
+  Schema { fingerprint: fingerprint.of(fields), fields }
+}
+
 // Fails unless the record has one value for each field, which is absent or of that field's kind.
 internal fn Schema.check(self, record: [Value]) fails BadRecord {
   if record.size != @fields.size { fail :wrong_size(record.size) }

@@ -19,6 +19,17 @@ data Change { previous: read Value, value: read Value }
 
 const absent: Value = :absent
 
+pub fn train(schema: Schema, sample: [List<Value>], reset_every: ResetInterval) -> Schema
+    fails BadSample {
+  check_sample(schema, sample)
+  var rules = List<Rule>()
+  for i, field in schema.fields {
+    rules.push(cheapest_rule(field, changes_of(sample, i, reset_every)))
+  }
+
+  schema.with_rules(rules)
+}
+
 pub fn costs(schema: Schema, sample: [List<Value>], reset_every: ResetInterval) -> List<Int>
     fails BadSample {
   check_sample(schema, sample)
@@ -45,6 +56,64 @@ fn changes_of(sample: [List<Value>], field: Size, reset_every: ResetInterval) ->
   }
 
   changes
+}
+
+// A field keeps its rule unless another is cheaper.
+fn cheapest_rule(field: Field, changes: [Change]) -> Rule {
+  var best = copy field.rule, least = cost(field.rule, changes)
+  for rule in candidates(field.kind, changes) {
+    bytes = cost(rule, changes)
+    if bytes < least { (best, least) = (rule, bytes) }
+  }
+
+  best
+}
+
+// The best rule of each sort. A tie goes to the earlier one, so those that take a value from the
+// sample come last, as they're the likeliest to fit it by chance.
+fn candidates(kind: Kind, changes: [Change]) -> List<Rule> {
+  usual = Rule.default(best_default(changes))
+  match kind {
+    :int => [:copy, :difference, :increment(best_step(changes)), usual]
+    :text | :bytes => [:copy, :ending, usual]
+  }
+}
+
+// A default saves the bytes of each value that equals it, and the rest are sent whole. So the best
+// isn't always the commonest: a long value can save more.
+fn best_default(changes: [Change]) -> Value {
+  var savings = Map<Value, Int>(), scratch = List<u8>()
+  for change in changes {
+    savings.get_or_insert(change.value, 0) += sent_size(edit scratch, :copy, change)
+  }
+
+  greatest(savings) else :absent
+}
+
+// In the same way, a step saves the bytes of each number that moved by that much.
+fn best_step(changes: [Change]) -> Int {
+  var savings = Map<Int, Int>(), scratch = List<u8>()
+  for change in changes {
+    if change.step() is some(step) {
+      savings.get_or_insert(step, 0) += sent_size(edit scratch, :copy, change)
+    }
+  }
+
+  greatest(savings) else 1
+}
+
+fn Change.step(self) -> Int? {
+  if @previous is :int(from) and @value is :int(to) { to -% from } else { none }
+}
+
+// The first key that saves the most, or none if nothing is saved.
+fn greatest<K: Key + Copy>(savings: Map<K, Int>) -> K? {
+  var best: K? = none, most = 0
+  for key, saved in savings {
+    if saved > most { (best, most) = (key, saved) }
+  }
+
+  best
 }
 
 fn cost(rule: Rule, changes: [Change]) -> Int {

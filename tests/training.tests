@@ -1,6 +1,6 @@
 // The trainer, judged by what a real writer sends.
 
-import predictable { BadSample, Field, Kind, Rule, Schema, Value, Writer, costs }
+import predictable { BadSample, Field, Kind, Rule, Schema, Value, Writer, costs, train }
 import random
 import ./samples
 
@@ -43,5 +43,67 @@ test "a sample that doesn't fit is refused, with the record's index" {
   expect costs(single(:int), column([:int(1), :text("no")])) fails BadSample {
     index: 1,
     problem: :wrong_kind("a"),
+  }
+
+  expect train(single(:int), [[:int(1)], [:int(2)], []]) fails BadSample {
+    index: 2,
+    problem: :wrong_size(0),
+  }
+}
+
+fn suggested(kind: Kind, sample: [List<Value>], interval: Int = 100) -> Rule {
+  train(single(kind), sample, interval).fields[0].rule
+}
+
+fn texts(values: [Str]) -> List<List<Value>> { column(values.map(text => Value.text(text))) }
+
+test "each habit gets its rule" {
+  expect suggested(:int, numbers([500, 510, 520, 530])) == :increment(10)
+  expect suggested(:int, numbers([3, 2, 1, 0, -1])) == :increment(-1)
+  expect suggested(:int, numbers([90_000, 90_003, 89_998, 90_020])) == :difference
+  expect suggested(:int, numbers([7, 7, 7, 9000, 9000, 9000, 5, 5, 5])) == :copy
+  expect suggested(:text, texts(["ok", "ok", "late", "ok", "ok"])) == :default(:text("ok"))
+  expect suggested(:text, texts(["order-17", "order-18", "order-21"])) == :ending
+  expect suggested(:text, column([:absent, :text("a"), :absent, :absent, :text("b"), :absent]))
+    == :default(:absent)
+}
+
+test "the best default saves the most bytes, and needn't be the commonest" {
+  long = "a much longer value"
+  expect suggested(:text, texts(["a", long, "a", "b", "a", long, "a"])) == :default(:text(long))
+}
+
+test "the best step saves the most bytes, and needn't be the commonest" {
+  big = 1 << 40
+  expect suggested(:int, numbers([1, 2, 3, 4, big, big + big, 3 * big, 0])) == :increment(big)
+}
+
+test "frequent resets favor a default" {
+  runs = texts(["north", "north", "north", "south", "south", "south"])
+  expect suggested(:text, runs) == :copy
+  expect suggested(:text, runs, 1) == :default(:text("north"))
+}
+
+test "a field keeps its rule in a tie, as it does on an empty sample" {
+  schema = single(:int, :increment(5))
+  expect train(schema, []).fields == schema.fields
+  expect train(schema, column([:absent, :absent])).fields == schema.fields
+}
+
+test "no other rule makes a writer send less" (seed: u64, count: RecordCount, interval: Interval) {
+  var rng = random.new(seed)
+  schema = samples.schema(edit rng, 2)
+  sample = samples.records(edit rng, schema, count)
+  trained = train(schema, sample, interval)
+  expect trained == Schema.new(trained.fields)
+
+  least = stream_size(trained, sample, interval)
+  for i, field in schema.fields {
+    expect trained.fields[i].name == field.name and trained.fields[i].kind == field.kind
+    for rule in samples.rules(field.kind) {
+      var fields = copy trained.fields
+      fields[i].rule = rule
+      expect least <= stream_size(Schema.new(fields), sample, interval)
+    }
   }
 }
