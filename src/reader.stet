@@ -25,12 +25,18 @@ pub fn Reader.new(take schema: Schema) -> Reader {
 // Returns the record in one whole message, if that's a reset or directly follows the latest record.
 // After none or a failure, nothing is returned until the next reset.
 pub fn Reader.read(edit self, bytes: [u8]) -> List<Value>? fails Damaged {
+  claim never panics
+  claim terminates
+
   @receive(bytes)
   copy (try @record())
 }
 
 // Does the same, but leaves the record in the reader, for `record` to lend without copying it.
 pub fn Reader.receive(edit self, bytes: [u8]) fails Damaged {
+  claim never panics
+  claim terminates
+
   // Only a message that's read to its end puts a number back, so anything else stops the reader.
   latest = @sequence.take()
   @sequence = read_message(bytes, @schema, latest, edit @values) catch cursor.Error(error) {

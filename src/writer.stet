@@ -37,6 +37,9 @@ pub fn Writer.write(edit self, record: [Value]) -> List<u8> fails BadRecord {
 // Appends that message to `out`, so that one buffer can be used again and again. If the record is
 // refused, neither the writer nor `out` is changed.
 pub fn Writer.write_to(edit self, edit out: List<u8>, record: [Value]) fails BadRecord {
+  claim never panics
+  claim terminates
+
   @schema.check(record)
 
   stamp = Stamp { sequence: @next_sequence, is_reset: @until_reset == 0 }
