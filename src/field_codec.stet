@@ -27,6 +27,9 @@ internal fn is_predicted(rule: Rule, previous: Value, value: Value) -> Bool {
 
 // Turns the previous value into the one that the rule predicts.
 internal fn predict(rule: Rule, edit value: Value) {
+  // Whatever the writer left out, this is what it was.
+  claim every omitted: Value { is_predicted(rule, old value, omitted) == (value == omitted) }
+
   match rule {
     :default(usual) => if value != usual { value = usual }
     :increment(step) => if value is :int(n) { value = :int(n +% step) }
@@ -47,9 +50,54 @@ fn contents(value: Value) -> [u8] {
   }
 }
 
+// ## The format, for the claims
+// Each writer below claims to append these bytes. Each reader claims that if they come next, it
+// finds the same value and moves past them.
+
+internal spec fn field_bytes(rule: Rule, previous: Value, value: Value) -> List<u8> {
+  match value {
+    :absent => [0]
+    :int(n) => code_bytes(leb128.zigzag(n -% origin(rule, previous)))
+    :text(_) | :bytes(_) => contents_bytes(rule, contents(previous), contents(value))
+  }
+}
+
+spec fn code_bytes(n: Int) -> List<u8> {
+  require n >= 0
+
+  leb128.encoding(n + 1)
+}
+
+spec fn contents_bytes(rule: Rule, previous: [u8], bytes: [u8]) -> List<u8> {
+  code_bytes(contents_code(rule, previous, bytes)) + after_code(rule, previous, bytes)
+}
+
+spec fn contents_code(rule: Rule, previous: [u8], bytes: [u8]) -> Int {
+  claim result >= 0
+
+  if rule is :ending { previous.size - shared_size(previous, bytes) } else { bytes.size }
+}
+
+spec fn after_code(rule: Rule, previous: [u8], bytes: [u8]) -> List<u8> {
+  if rule is not :ending { return bytes }
+  kept = shared_size(previous, bytes)
+  leb128.encoding(bytes.size - kept) + bytes[kept..]
+}
+
+// How many bytes two values start with in common.
+spec fn shared_size(a: [u8], b: [u8]) -> Int {
+  claim 0 <= result <= min(a.size, b.size)
+  claim every i in 0..result { a[i] == b[i] }
+  claim result == min(a.size, b.size) or a[result] != b[result]
+
+  if a.size == 0 or b.size == 0 or a[0] != b[0] { 0 } else { 1 + shared_size(a[1..], b[1..]) }
+}
+
 // ## Writing
 
 internal fn put_field(edit out: List<u8>, rule: Rule, previous: Value, value: Value) {
+  claim out == old out + field_bytes(rule, previous, value)
+
   match value {
     :absent => out.push(0)
     :int(n) => put_code(edit out, leb128.zigzag(n -% origin(rule, previous)))
@@ -58,6 +106,8 @@ internal fn put_field(edit out: List<u8>, rule: Rule, previous: Value, value: Va
 }
 
 fn put_contents(edit out: List<u8>, rule: Rule, previous: [u8], bytes: [u8]) {
+  claim out == old out + contents_bytes(rule, previous, bytes)
+
   if rule is :ending {
     kept = previous.common_prefix(bytes).size
     put_code(edit out, u64(previous.size - kept))
@@ -70,6 +120,8 @@ fn put_contents(edit out: List<u8>, rule: Rule, previous: [u8], bytes: [u8]) {
 
 // Appends n + 1 as a varint. That can take 65 bits, so the lowest seven are split off first.
 fn put_code(edit out: List<u8>, n: u64) {
+  claim out == old out + code_bytes(n)
+
   code = i128(n) + 1
   if code < 128 {
     out.push(u8(code))
@@ -83,6 +135,14 @@ fn put_code(edit out: List<u8>, n: u64) {
 
 // Turns the previous value into the one that comes next in the input.
 internal fn read_field(edit input: Cursor, kind: Kind, rule: Rule, edit value: Value) {
+  claim every sent: Value {
+    if sent.fits(kind) and (old input.rest).starts_with(field_bytes(rule, old value, sent)) {
+      succeeds
+        and value == sent
+        and old input.rest == field_bytes(rule, old value, sent) + input.rest
+    }
+  }
+
   n = read_code(edit input) else {
     value = :absent
     return
@@ -115,6 +175,15 @@ fn into_contents(take value: Value) -> List<u8> {
 
 // Reads what follows the code for n, and applies it to the previous bytes.
 fn read_contents(edit input: Cursor, rule: Rule, n: u64, edit bytes: List<u8>) {
+  claim every sent: List<u8> {
+    if n == contents_code(rule, old bytes, sent)
+        and (old input.rest).starts_with(after_code(rule, old bytes, sent)) {
+      succeeds
+        and bytes == sent
+        and old input.rest == after_code(rule, old bytes, sent) + input.rest
+    }
+  }
+
   if rule is :ending {
     if n > u64(bytes.size) { fail Damaged.ending_too_long }
     bytes.truncate(bytes.size - Int(n))
@@ -128,6 +197,16 @@ fn read_contents(edit input: Cursor, rule: Rule, n: u64, edit bytes: List<u8>) {
 
 // Returns the number that put_code was given, or none for the code 0.
 fn read_code(edit input: Cursor) -> u64? {
+  claim if (old input.rest).starts_with([0]) {
+    succeeds and result is none and old input.rest == [0] + input.rest
+  }
+
+  claim every n: u64 {
+    if (old input.rest).starts_with(code_bytes(n)) {
+      succeeds and result == n and old input.rest == code_bytes(n) + input.rest
+    }
+  }
+
   first = input.u8()
   code = if first < 128 { i128(first) } else { i128(first - 128) + 128 * i128(input.varint()) }
   if code == 0 { return none }
