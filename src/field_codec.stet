@@ -54,6 +54,11 @@ fn contents(value: Value) -> [u8] {
 // Each writer below claims to append these bytes. Each reader claims that if they come next, it
 // finds the same value and moves past them.
 
+// What a field adds to a message, which is nothing if it's predicted.
+internal spec fn sent_bytes(rule: Rule, previous: Value, value: Value) -> List<u8> {
+  if is_predicted(rule, previous, value) { [] } else { field_bytes(rule, previous, value) }
+}
+
 internal spec fn field_bytes(rule: Rule, previous: Value, value: Value) -> List<u8> {
   match value {
     :absent => [0]

@@ -8,6 +8,10 @@
 // A reset is written as though every field of the previous record had been absent, so it depends on
 // no earlier message.
 
+import leb128
+import ./field_codec
+import ./schema { Field, Schema, Value }
+
 // A message's place in its stream.
 pub type Sequence = Int where it >= 0
 
@@ -38,6 +42,10 @@ internal fn bitmap_size(field_count: Size) -> Size { (field_count + 7) / 8 }
 internal fn set_bit(edit bitmap: [u8], index: Size) {
   require index / 8 < bitmap.size
 
+  claim every i in 0..8 * bitmap.size {
+    has_bit(bitmap, i) == (i == index or has_bit(old bitmap, i))
+  }
+
   bitmap[index / 8] |= u8(1) << (index % 8)
 }
 
@@ -56,4 +64,64 @@ internal fn has_spare_bits(bitmap: [u8], field_count: Size) -> Bool {
   }
 
   false
+}
+
+// ## The format, for the claims
+
+// Whether `bytes` is the message that sends `record` when it's predicted from `previous`.
+internal spec fn is_message(
+  bytes: [u8],
+  schema: Schema,
+  stamp: Stamp,
+  previous: [Value],
+  record: [Value],
+) -> Bool {
+  size = bitmap_size(schema.fields.size)
+  previous.size == schema.fields.size
+    and record.size == schema.fields.size
+    and size <= bytes.size
+    and marks_defiant(bytes[..size], schema.fields, previous, record, record.size)
+    and bytes[size..]
+      == header_bytes(schema, stamp) + fields_bytes(schema.fields, previous, record, record.size)
+}
+
+// Whether the bits that are set are just those of the first `count` fields that defy prediction.
+internal spec fn marks_defiant(
+  bitmap: [u8],
+  fields: [Field],
+  previous: [Value],
+  record: [Value],
+  count: Int,
+) -> Bool {
+  require count <= fields.size, previous.size == fields.size, record.size == fields.size
+
+  every i in 0..8 * bitmap.size {
+    has_bit(bitmap, i)
+      == (i < count and not field_codec.is_predicted(fields[i].rule, previous[i], record[i]))
+  }
+}
+
+internal spec fn header_bytes(schema: Schema, stamp: Stamp) -> List<u8> {
+  leb128.encoding(stamp.number())
+    + if stamp.is_reset { big_endian_bytes(schema.fingerprint, 4) } else { [] }
+}
+
+// What's sent for the first `count` fields.
+internal spec fn fields_bytes(
+  fields: [Field],
+  previous: [Value],
+  record: [Value],
+  count: Int,
+) -> List<u8> {
+  require count <= fields.size, previous.size == fields.size, record.size == fields.size
+
+  if count <= 0 { return [] }
+  last = count - 1
+  fields_bytes(fields, previous, record, last)
+    + field_codec.sent_bytes(fields[last].rule, previous[last], record[last])
+}
+
+// What a message's record is predicted from, if `latest` was the record before it.
+internal spec fn basis(stamp: Stamp, latest: [Value]) -> List<Value> {
+  if stamp.is_reset { latest.map(_ => Value.absent) } else { latest }
 }

@@ -75,10 +75,16 @@ internal fn Schema.with_rules(self, rules: [Rule]) -> Schema {
 
 // Fails unless the record has one value for each field, which is absent or of that field's kind.
 internal fn Schema.check(self, record: [Value]) fails BadRecord {
+  claim succeeds == @accepts(record)
+
   if record.size != @fields.size { fail :wrong_size(record.size) }
   for i, field in @fields {
     if not record[i].fits(field.kind) { fail :wrong_kind(field.name) }
   }
+}
+
+pub spec fn Schema.accepts(self, record: [Value]) -> Bool {
+  record.size == @fields.size and every i, field in @fields { record[i].fits(field.kind) }
 }
 
 internal fn Value.fits(self, kind: Kind) -> Bool {

@@ -29,6 +29,12 @@ pub fn Writer.new(
 
 // Returns the message for a record, which has one value for each of the schema's fields.
 pub fn Writer.write(edit self, record: [Value]) -> List<u8> fails BadRecord {
+  claim succeeds == @schema.accepts(record)
+  claim if fails { identical(self, old self) }
+  claim if succeeds {
+    (old self).sends(record, result) and @comes_after(old self, record)
+  }
+
   var out = List<u8>()
   @write_to(edit out, record)
   out
@@ -39,10 +45,17 @@ pub fn Writer.write(edit self, record: [Value]) -> List<u8> fails BadRecord {
 pub fn Writer.write_to(edit self, edit out: List<u8>, record: [Value]) fails BadRecord {
   claim never panics
   claim terminates
+  claim succeeds == @schema.accepts(record)
+  claim if fails { identical(self, old self) and out == old out }
+  claim if succeeds {
+    out.starts_with(old out) and (old self).sends(record, out[old out.size..])
+  }
+
+  claim if succeeds { @comes_after(old self, record) }
 
   @schema.check(record)
 
-  stamp = Stamp { sequence: @next_sequence, is_reset: @until_reset == 0 }
+  stamp = @stamp()
   if stamp.is_reset {
     for edit value in @previous { value = :absent }
   }
@@ -56,6 +69,11 @@ pub fn Writer.write_to(edit self, edit out: List<u8>, record: [Value]) fails Bad
 // place. The interval starts again from there.
 pub fn Writer.reset(edit self) { @until_reset = 0 }
 
+// The stamp of the next message.
+internal fn Writer.stamp(self) -> Stamp {
+  Stamp { sequence: @next_sequence, is_reset: @until_reset == 0 }
+}
+
 // Appends a message, and leaves its record in `previous`.
 fn put_message(
   edit out: List<u8>,
@@ -66,11 +84,23 @@ fn put_message(
 ) {
   require previous.size == schema.fields.size, record.size == schema.fields.size
 
+  claim out.starts_with(old out)
+  claim message.is_message(out[old out.size..], schema, stamp, old previous, record)
+  claim previous == record
+
   start = out.size
   out.grow_by(message.bitmap_size(record.size), 0)
   leb128.put(edit out, stamp.number())
   if stamp.is_reset { out.put_be32(schema.fingerprint) }
+  spec body = start + message.bitmap_size(record.size)
   for i, field in schema.fields {
+    invariant body <= out.size and out[..start] == old out
+    invariant previous[..i] == record[..i] and previous[i..] == (old previous)[i..]
+    invariant message.marks_defiant(out[start..body], schema.fields, old previous, record, i)
+    invariant out[body..]
+      == message.header_bytes(schema, stamp)
+        + message.fields_bytes(schema.fields, old previous, record, i)
+
     if not field_codec.is_predicted(field.rule, previous[i], record[i]) {
       message.set_bit(edit out[start..], i)
       field_codec.put_field(edit out, field.rule, previous[i], record[i])
@@ -78,4 +108,21 @@ fn put_message(
 
     previous[i] = record[i]
   }
+}
+
+// ## Terms for the claims
+
+// Whether `bytes` is this writer's next message, for that record.
+internal spec fn Writer.sends(self, record: [Value], bytes: [u8]) -> Bool {
+  message.is_message(bytes, @schema, @stamp(), message.basis(@stamp(), @previous), record)
+}
+
+// Whether this is what `before` becomes by writing that record.
+internal spec fn Writer.comes_after(self, before: Writer, record: [Value]) -> Bool {
+  identical(@schema, before.schema)
+    and @reset_every == before.reset_every
+    and @next_sequence == message.next_sequence(before.next_sequence)
+    and @until_reset
+      == (if before.until_reset == 0 { @reset_every } else { before.until_reset }) - 1
+    and @previous == record
 }
