@@ -121,6 +121,21 @@ internal spec fn fields_bytes(
     + field_codec.sent_bytes(fields[last].rule, previous[last], record[last])
 }
 
+internal proof fn fields_only_add(
+  fields: [Field],
+  previous: [Value],
+  record: [Value],
+  fewer: Int,
+  more: Int,
+) {
+  require 0 <= fewer <= more <= fields.size,
+    previous.size == fields.size,
+    record.size == fields.size
+
+  claim fields_bytes(fields, previous, record, more)
+    .starts_with(fields_bytes(fields, previous, record, fewer))
+}
+
 // What a message's record is predicted from, if `latest` was the record before it.
 internal spec fn basis(stamp: Stamp, latest: [Value]) -> List<Value> {
   if stamp.is_reset { latest.map(_ => Value.absent) } else { latest }
