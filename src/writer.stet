@@ -112,6 +112,10 @@ fn put_message(
 
 // ## Terms for the claims
 
+internal spec fn Writer.messages_before_reset(self) -> Int { @until_reset }
+
+internal spec fn Writer.latest_record(self) -> List<Value> { @previous }
+
 // Whether `bytes` is this writer's next message, for that record.
 internal spec fn Writer.sends(self, record: [Value], bytes: [u8]) -> Bool {
   message.is_message(bytes, @schema, @stamp(), message.basis(@stamp(), @previous), record)
