@@ -34,6 +34,11 @@ pub fn train(
   sample: [List<Value>],
   reset_every: ResetInterval = message.default_reset_interval,
 ) -> Schema fails BadSample {
+  claim succeeds == every record in sample { schema.accepts(record) }
+  claim if succeeds {
+    trainer.is_cheapest_version(result, schema, sample, reset_every)
+  }
+
   trainer.train(schema, sample, reset_every)
 }
 
