@@ -28,7 +28,6 @@ pub fn stream_is_read_exactly(
   var messages = List<List<u8>>(), is_reset = List<Bool>(), last_reset = 0
   for n, entry in entries {
     invariant messages.size == n and is_reset.size == n and 0 <= last_reset <= n
-    invariant identical(writer.schema, schema) and writer.reset_every == reset_every
     invariant writer.next_sequence == numbered(first, n)
     invariant writer.messages_before_reset()
       == if n == 0 { 0 } else { last_reset + reset_every - n }
@@ -45,7 +44,6 @@ pub fn stream_is_read_exactly(
 
   var reader = Reader.new(schema), yielded: Size? = none
   for n in arrivals {
-    invariant identical(reader.schema, schema)
     invariant if yielded is some(k) {
       k < entries.size
         and reader.sequence == numbered(first, k)

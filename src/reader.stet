@@ -113,7 +113,6 @@ fn read_fields(edit input: Cursor, schema: Schema, bitmap: [u8], edit values: [V
   }
 
   for i, field in schema.fields {
-    invariant values[i..] == (old values)[i..]
     invariant every record: List<Value> {
       if comes_next(old input.rest, schema, bitmap, old values, record) {
         values[..i] == record[..i]

@@ -160,6 +160,7 @@ fn best_step(changes: [Change]) -> Int {
   claim every other: Int {
     total_cost(:increment(result), changes) <= total_cost(:increment(other), changes)
   } by {
+    // Cost plus saving is the same for both steps, so the one that saves more costs less.
     step_saves(result, changes)
     step_saves(other, changes)
   }
@@ -197,8 +198,6 @@ fn greatest<K: Key + Copy>(savings: Map<K, Int>) -> K? {
     } else {
       most == 0
     }
-
-    invariant every other, amount in savings { _rest.has(other) or amount <= most }
 
     if saved > most { (best, most) = (key, saved) }
   }

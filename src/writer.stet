@@ -94,7 +94,6 @@ fn put_message(
   if stamp.is_reset { out.put_be32(schema.fingerprint) }
   spec body = start + message.bitmap_size(record.size)
   for i, field in schema.fields {
-    invariant body <= out.size and out[..start] == old out
     invariant previous[..i] == record[..i] and previous[i..] == (old previous)[i..]
     invariant message.marks_defiant(out[start..body], schema.fields, old previous, record, i)
     invariant out[body..]
