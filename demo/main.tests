@@ -8,8 +8,8 @@ test "the demo learns each rule, and its reader only yields after a reset" {
   output = stdout.out.utf8_lossy()
   lines = output.lines()
   expect lines[..5] == [
-    "id: increment(1), 75 -> 15 bytes",
-    `venue: default(text("Frankfurt")), 98 -> 28 bytes`,
+    "id: increment by 1, 75 -> 15 bytes",
+    `venue: default "Frankfurt", 98 -> 28 bytes`,
     "account: copy, 12 -> 12 bytes",
     "cents: difference, 72 -> 34 bytes",
     "order: ending, 400 -> 150 bytes",

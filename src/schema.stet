@@ -1,10 +1,23 @@
 // What a stream's records look like, and which rule predicts each of their fields.
 
+import codec
 import json { Json }
 import ./fingerprint
 
 // One field of one record. Any field may be absent, which isn't the same as 0 or an empty text.
 pub type Value = absent | int(Int) | text(Text) | bytes(List<u8>)
+
+// Text is quoted, so that an absent value can't be mistaken for the word or for an empty text.
+Value is Shown {
+  fn text(self) -> Text {
+    match self {
+      :absent => "absent"
+      :int(n) => "{n}"
+      :text(text) => json.quote(text)
+      :bytes(bytes) => "0x{codec.hex(bytes)}"
+    }
+  }
+}
 
 // What a field holds when it isn't absent.
 pub type Kind = int | text | bytes
@@ -17,10 +30,24 @@ pub type Rule =
   | difference  // Predicts the previous number, and otherwise sends how far it moved.
   | ending  // Predicts the previous text or bytes, and otherwise sends the ending that changed.
 
+Rule is Shown {
+  fn text(self) -> Text {
+    match self {
+      :default(value) => "default {value}"
+      :copy => "copy"
+      :increment(step) => "increment by {step}"
+      :difference => "difference"
+      :ending => "ending"
+    }
+  }
+}
+
 pub data Field { name: Text, kind: Kind, rule: Rule = :copy }
 
 // A list of fields can be saved or sent as JSON, which is how trained rules reach a reader.
 pub Field is Json
+pub Rule is Json
+pub Value is Json
 
 // The fields of a record, in order. A writer and its readers need the same schema.
 pub type Schema {

@@ -45,3 +45,9 @@ test "a schema's fields can be sent as JSON" {
 test "any field comes back from JSON unchanged" (field: Field) {
   expect json.decode<Field>(json.encode(field)) == field
 }
+
+test "values and rules can be printed" {
+  values: List<Value> = [:absent, :text("absent"), :text(""), :int(-1), :bytes([1, 0xff])]
+  expect "{values}" == `[absent, "absent", "", -1, 0x01ff]`
+  expect "{Rule.default(:int(0))}, {Rule.increment(2)}" == "default 0, increment by 2"
+}
