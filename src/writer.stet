@@ -29,6 +29,8 @@ pub fn Writer.new(
 
 // Returns the message for a record, which has one value for each of the schema's fields.
 pub fn Writer.write(edit self, record: [Value]) -> List<u8> fails BadRecord {
+  claim never panics
+  claim terminates
   claim succeeds == @schema.accepts(record)
   claim if fails { identical(self, old self) }
   claim if succeeds {
