@@ -5,6 +5,9 @@
   the next one stops the reader until a reset, and a reset is accepted whatever its number, so that
   a reader can follow a writer that has restarted. The price is that a reset which arrives twice
   yields its record twice, under the same sequence number.
+- **How does a reader tell a restarted writer from the old one?** Only by sequence numbers, since a
+  stream id would add bytes to every message. So rules 1 and 4 are about one writer, and one that
+  takes over has to be given a `first_sequence` that's higher than any before.
 - **What does "cheapest" count?** Here it's the bytes in the messages, with resets at the interval
   that the trainer is given. The size of the rule itself isn't counted, since no message carries it.
 
@@ -16,3 +19,14 @@
 5. Whenever I join, the next reset lets me in, and it's never further off than the reset interval.
 6. No rule would send a field of my sample in fewer bytes than the one that the trainer suggests.
 7. No bytes that arrive can crash my reader.
+
+## Other rules
+- Steps and differences wrap around at 64 bits, and the sequence number after 2^63 - 1 is 0.
+- A requested reset starts the interval again.
+- A difference after an absent value is measured from 0, and an ending from an empty value.
+- A fingerprint covers each field's name, kind and rule, and their order. So renaming a field makes
+  another schema.
+- A message that's out of sequence is skipped once its number is read, so damage after that point
+  isn't reported.
+- If several rules beat a field's own by the same amount, the trainer prefers copy, then difference
+  or ending, then increment, then default.

@@ -1,3 +1,111 @@
 # predictable
-Encodes a stream of similar records by leaving out every field that follows its rule, and learns the
-best rule for each field from samples.
+A Stet package that encodes a stream of similar records by leaving out every field that follows its
+rule, and learns the best rule for each field from samples. Each message starts with a bitmap of the
+fields that defied prediction, and carries only those. Periodic resets let late readers join.
+
+Add it with `stet add DIR feeds/predictable`, where DIR is this folder.
+
+```stet
+import feeds/predictable { Field, Reader, Schema, Value, Writer }
+
+fn trade(n: Int) -> List<Value> {
+  note = if n % 50 == 1 { Value.text("late") } else { :absent }
+  [:int(n), :int(18_250 + n % 9), :text("ORDER-{7000 + n}"), note]
+}
+
+fn main() {
+  schema = Schema.new([
+    Field { name: "id", kind: :int, rule: :increment(1) },
+    Field { name: "cents", kind: :int, rule: :difference },
+    Field { name: "order", kind: :text, rule: :ending },
+    Field { name: "note", kind: :text, rule: :default(:absent) },
+  ])
+
+  var writer = Writer.new(schema, reset_every: 100), reader = Reader.new(schema)
+  for n in 0..3 {
+    message = writer.write(trade(n))
+
+    // This is none after a gap, until the next reset.
+    if reader.read(message) is some(values) { Console.print("{message.size} bytes: {values}") }
+  }
+
+  // Or let the trainer choose the rules.
+  trained = predictable.train(schema, List.filled_by(1000, trade), reset_every: 100)
+  for field in trained.fields { Console.print("{field.name}: {field.rule}") }
+}
+```
+```text
+22 bytes: [0, 18250, "ORDER-7000", absent]
+11 bytes: [1, 18251, "ORDER-7001", "late"]
+6 bytes: [2, 18252, "ORDER-7002", absent]
+id: increment by 1
+cents: increment by 1
+order: ending
+note: default absent
+```
+
+demo/main.stet goes further. It sends trained rules to a reader as JSON, joins late and loses a
+message. Build and run it with `stet build demo/main.stet -o tmp/demo && tmp/demo`.
+
+## Rules
+A field's kind is `:int` (64 bits), `:text` or `:bytes`, and any value may be `:absent`. Send a
+decimal as its units, and a float as its bits.
+
+| Rule | Kinds | Predicts | Otherwise sends |
+|-|-|-|-|
+| `:default(value)` | any | that value, which may be `:absent` | the whole value |
+| `:copy`, if you name none | any | the previous value | the whole value |
+| `:increment(step)` | int | the previous number plus the step | the whole number |
+| `:difference` | int | the previous number | how far it moved |
+| `:ending` | text, bytes | the previous value | how many bytes to drop, and the new ending |
+
+The previous value is the one in the record just before, and in a reset it counts as absent. After an
+absent value, every rule but a default predicts another. A poor rule costs bytes, and never changes
+what's read.
+
+## Calls
+| Call | What it does |
+|-|-|
+| `Schema.new(fields)` | Fails if two fields share a name, or a rule doesn't suit its kind. `schema.fields` can be saved as JSON. |
+| `Writer.new(schema, reset_every = 100, first_sequence = 0)` | Starts a stream. Its first message is a reset. |
+| `writer.write(record)` | Returns the message. A record that doesn't fit the schema fails, and changes nothing. |
+| `writer.write_to(edit out, record)` | Appends the message to a buffer of yours. |
+| `writer.reset()` | Makes the next message a reset. |
+| `Reader.new(schema)` | Joins a stream at any point, and waits for a reset. |
+| `reader.read(message)` | Returns the record, or none while it waits. If it fails on a damaged message, it then waits for a reset. |
+| `reader.receive(message)`, then `reader.record()` | Does the same, and lends the record without copying it. |
+| `reader.sequence` | The latest record's number, or none while it waits. A jump shows how many were lost. |
+| `train(schema, sample, reset_every = 100)` | Returns the schema with the cheapest rule for each field. In a tie, a field keeps its rule. |
+| `costs(schema, sample, reset_every = 100)` | Returns the bytes that each field takes under its rule. |
+
+## What's left to you
+- **Deliver whole, undamaged messages.** On TCP or in a file, put a length before each, as
+  `cursor.put_length_prefixed` does. There's no checksum on the values, so a flipped bit can give
+  wrong records until the next reset.
+- **Give a restarted writer a `first_sequence` above every number that the stream has used.**
+  Otherwise a reader that misses its first messages could take it for the old writer.
+- **Give readers the new schema when you retrain.** Until then, they fail with `:other_schema` at
+  each reset. A trained default is a value from your sample, so look before you publish one.
+
+## The format
+A message is the bitmap, a varint with the sequence number and a reset flag, a CRC-32 of the schema
+if it's a reset, and then the fields that are sent. The tops of src/message.stet and
+src/field_codec.stet give the bytes.
+
+On the eight-field feed in bench/main.stet, a message averages 12 bytes. Writing or receiving one
+takes about 0.2 µs, and training on a million records about 4 s.
+
+## What's proved
+- However one writer's messages are lost, repeated or reordered, and whenever a reader with the same
+  schema joins, it yields exactly the records that were written, absent values included. It yields a
+  record just when its message is a reset, or directly follows the one that it has just yielded.
+- Resets come first, at each interval and on request, and at no other time.
+- A message's bitmap marks just the fields that defy prediction, and only those are sent. That each
+  rule predicts what the table says is only tested.
+- No bytes can make a reader panic or hang, nor any record a writer, short of running out of memory.
+  After a failure, a reader yields nothing until a reset.
+- No rule that suits a field, with any default or step, sends its sample in fewer bytes than the one
+  that `train` suggests. That the trainer places resets just as a writer does is only tested.
+
+Also only tested are the exact bytes (by hand, and against a plain model), the checks in
+`Schema.new`, the JSON, and refusing damaged messages and other schemas.
