@@ -18,6 +18,8 @@ import ./schema { Kind, Rule, Value }
 // ## Predicting
 
 internal fn is_predicted(rule: Rule, previous: Value, value: Value) -> Bool {
+  claim result == (value == prediction(rule, previous))
+
   match rule {
     :default(usual) => value == usual
     :increment(step) if previous is :int(n) => value is :int(next) and next == n +% step
@@ -27,8 +29,7 @@ internal fn is_predicted(rule: Rule, previous: Value, value: Value) -> Bool {
 
 // Turns the previous value into the one that the rule predicts.
 internal fn predict(rule: Rule, edit value: Value) {
-  // Whatever the writer left out, this is what it was.
-  claim every omitted: Value { is_predicted(rule, old value, omitted) == (value == omitted) }
+  claim value == prediction(rule, old value)
 
   match rule {
     :default(usual) => if value != usual { value = usual }
@@ -54,17 +55,42 @@ fn contents(value: Value) -> [u8] {
 // Each writer below claims to append these bytes. Each reader claims that if they come next, it
 // finds the same value and moves past them.
 
+// The one value that a rule predicts, as the table in README.md gives it. This calls none of the
+// code above, so that a slip there can't change what's claimed too.
+internal spec fn prediction(rule: Rule, previous: Value) -> Value {
+  match (rule, previous) {
+    (:default(usual), _) => usual
+    (:increment(step), :int(n)) => :int(wrapped(n + step))
+    else => previous
+  }
+}
+
+// A sum or a difference of two numbers, brought back into 64 bits.
+spec fn wrapped(n: Int) -> Int {
+  if n > Int.max_value() { n - (1 << 64) } else if n < Int.min_value() { n + (1 << 64) } else { n }
+}
+
 // What a field adds to a message, which is nothing if it's predicted.
 internal spec fn sent_bytes(rule: Rule, previous: Value, value: Value) -> List<u8> {
-  if is_predicted(rule, previous, value) { [] } else { field_bytes(rule, previous, value) }
+  if value == prediction(rule, previous) { [] } else { field_bytes(rule, previous, value) }
 }
 
 internal spec fn field_bytes(rule: Rule, previous: Value, value: Value) -> List<u8> {
   match value {
     :absent => [0]
-    :int(n) => code_bytes(leb128.zigzag(n -% origin(rule, previous)))
-    :text(_) | :bytes(_) => contents_bytes(rule, contents(previous), contents(value))
+    :int(n) => code_bytes(number_code(rule, previous, n))
+    :text(_) | :bytes(_) => contents_bytes(rule, bytes_of(previous), bytes_of(value))
   }
+}
+
+spec fn number_code(rule: Rule, previous: Value, n: Int) -> u64 {
+  require Int.min_value() <= n <= Int.max_value()
+
+  leb128.zigzag(if rule is :difference and previous is :int(from) { wrapped(n - from) } else { n })
+}
+
+spec fn bytes_of(value: Value) -> [u8] {
+  if value is :text(text) { text.bytes } else if value is :bytes(bytes) { bytes } else { [] }
 }
 
 spec fn code_bytes(n: Int) -> List<u8> {

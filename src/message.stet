@@ -37,7 +37,12 @@ internal fn next_sequence(sequence: Sequence) -> Sequence {
   if sequence == Int.max_value() { 0 } else { sequence + 1 }
 }
 
-internal fn bitmap_size(field_count: Size) -> Size { (field_count + 7) / 8 }
+internal fn bitmap_size(field_count: Size) -> Size {
+  // Every field has a bit, and there's no byte to spare.
+  claim field_count <= 8 * result < field_count + 8
+
+  (field_count + 7) / 8
+}
 
 internal fn set_bit(edit bitmap: [u8], index: Size) {
   require index / 8 < bitmap.size
@@ -51,6 +56,9 @@ internal fn set_bit(edit bitmap: [u8], index: Size) {
 
 internal fn has_bit(bitmap: [u8], index: Size) -> Bool {
   require index / 8 < bitmap.size
+
+  // The lowest bit of the first byte is the first field's.
+  claim result == (bitmap[index / 8] / (1 << (index % 8)) % 2 == 1)
 
   (bitmap[index / 8] >> (index % 8)) & 1 == 1
 }
@@ -97,12 +105,12 @@ internal spec fn marks_defiant(
 
   every i in 0..8 * bitmap.size {
     has_bit(bitmap, i)
-      == (i < count and not field_codec.is_predicted(fields[i].rule, previous[i], record[i]))
+      == (i < count and record[i] != field_codec.prediction(fields[i].rule, previous[i]))
   }
 }
 
 internal spec fn header_bytes(schema: Schema, stamp: Stamp) -> List<u8> {
-  leb128.encoding(stamp.number())
+  leb128.encoding(2 * stamp.sequence + if stamp.is_reset { 1 } else { 0 })
     + if stamp.is_reset { big_endian_bytes(schema.fingerprint, 4) } else { [] }
 }
 
