@@ -55,6 +55,7 @@ pub type Schema {
   pub readonly fingerprint: u32,  // A checksum of the fields, which each reset carries.
 }
   claim every field in @fields { field.rule.suits(field.kind) }
+  claim has_distinct_names(@fields)
 
 // Why a list of fields isn't a schema. Each case has the name of the field at fault.
 pub type BadSchema = duplicate_name(Text) | unsuitable_rule(Text)
@@ -81,14 +82,31 @@ BadRecord is Shown {
 }
 
 pub fn Schema.new(take fields: List<Field>) -> Schema fails BadSchema {
+  claim succeeds
+    == (has_distinct_names(old fields)
+      and every field in old fields { field.rule.suits(field.kind) })
+  claim if succeeds { result.fields == old fields }
+
   var names = Set<Text>()
-  for field in fields {
+  for i, field in fields {
+    invariant every name: Text {
+      names.has(name) == any k in 0..i { fields[k].name == name }
+    }
+
+    invariant has_distinct_names(fields[..i])
+
     if names.has(field.name) { fail :duplicate_name(field.name) }
     if not field.rule.suits(field.kind) { fail :unsuitable_rule(field.name) }
     names.add(field.name)
   }
 
   Schema { fingerprint: fingerprint.of(fields), fields }
+}
+
+pub spec fn has_distinct_names(fields: [Field]) -> Bool {
+  every i in 0..fields.size {
+    every k in 0..i { fields[k].name != fields[i].name }
+  }
 }
 
 // The same fields, each with a new rule.
@@ -115,6 +133,13 @@ pub spec fn Schema.accepts(self, record: [Value]) -> Bool {
 }
 
 internal fn Value.fits(self, kind: Kind) -> Bool {
+  // This and the next claim list what each kind allows, since other claims rest on these functions.
+  claim result == match kind {
+    :int => self is :absent | :int(_)
+    :text => self is :absent | :text(_)
+    :bytes => self is :absent | :bytes(_)
+  }
+
   match self {
     :absent => true
     :int(_) => kind == :int
@@ -124,6 +149,12 @@ internal fn Value.fits(self, kind: Kind) -> Bool {
 }
 
 internal fn Rule.suits(self, kind: Kind) -> Bool {
+  claim result == match kind {
+    :int => self is :default(:absent | :int(_)) | :copy | :increment(_) | :difference
+    :text => self is :default(:absent | :text(_)) | :copy | :ending
+    :bytes => self is :default(:absent | :bytes(_)) | :copy | :ending
+  }
+
   match self {
     :default(value) => value.fits(kind)
     :copy => true
