@@ -56,6 +56,7 @@ pub type Schema {
 }
   claim every field in @fields { field.rule.suits(field.kind) }
   claim has_distinct_names(@fields)
+  claim @fingerprint == fingerprint.checksum(@fields)
 
 // Why a list of fields isn't a schema. Each case has the name of the field at fault.
 pub type BadSchema = duplicate_name(Text) | unsuitable_rule(Text)
