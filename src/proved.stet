@@ -1,9 +1,24 @@
-// The law about a whole stream. This file is only here for its proof, and users can't import it.
+// The laws that span several calls. This file is only here for their proofs, and users can't import
+// it.
 
+import json
 import ./message { ResetInterval, Sequence, Stamp }
 import ./reader { Reader }
-import ./schema { Schema, Value }
+import ./schema { Field, Schema, Value }
 import ./writer { Writer }
+
+// ## A saved schema
+
+// Any schema that's saved as JSON is read back with the same fields and the same fingerprint.
+pub fn saved_schema_is_the_same(schema: Schema) -> Bool {
+  claim succeeds and result
+
+  fields = json.try_decode<List<Field>>(json.encode(schema.fields)) else return false
+  loaded = Schema.new(fields)
+  loaded.fields == schema.fields and loaded.fingerprint == schema.fingerprint
+}
+
+// ## A whole stream
 
 // A record to write, and whether a reset is requested just before it.
 pub data Entry { record: List<Value>, requests_reset: Bool }

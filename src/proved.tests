@@ -1,5 +1,3 @@
-import ./schema { Field }
-
 // The proof would also hold if no stream could meet its conditions, so here is one that does.
 test "the law applies to a real stream" {
   schema = Schema.new([Field { name: "id", kind: :int, rule: :increment(1) }])
