@@ -29,4 +29,5 @@
 - A message that's out of sequence is skipped once its number is read, so damage after that point
   isn't reported.
 - If several rules beat a field's own by the same amount, the trainer prefers copy, then difference
-  or ending, then increment, then default.
+  or ending, then increment, then default. Of two steps or two defaults, it takes the one that the
+  sample shows first.

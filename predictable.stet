@@ -37,6 +37,7 @@ pub fn train(
   claim succeeds == every record in sample { schema.accepts(record) }
   claim if succeeds {
     trainer.is_cheapest_version(result, schema, sample, reset_every)
+      and trainer.settles_ties(result, schema, sample, reset_every)
   }
 
   trainer.train(schema, sample, reset_every)

@@ -23,6 +23,7 @@ pub fn train(schema: Schema, sample: [List<Value>], reset_every: ResetInterval) 
     fails BadSample {
   claim succeeds == every record in sample { schema.accepts(record) }
   claim if succeeds { is_cheapest_version(result, schema, sample, reset_every) }
+  claim if succeeds { settles_ties(result, schema, sample, reset_every) }
 
   check_sample(schema, sample)
   var rules = List<Rule>()
@@ -30,6 +31,10 @@ pub fn train(schema: Schema, sample: [List<Value>], reset_every: ResetInterval) 
     invariant rules.size == i
     invariant every k in 0..i {
       is_cheapest(rules[k], schema.fields[k].kind, sample, k, reset_every)
+    }
+
+    invariant every k in 0..i {
+      wins_ties(rules[k], schema.fields[k], sample, k, reset_every)
     }
 
     rules.push(cheapest_rule(field, changes_of(sample, i, reset_every)))
@@ -100,8 +105,23 @@ fn cheapest_rule(field: Field, changes: [Change]) -> Rule {
     if rule.suits(field.kind) { total_cost(result, changes) <= total_cost(rule, changes) }
   }
 
+  claim result == field.rule or total_cost(result, changes) < total_cost(field.rule, changes)
+  claim result == field.rule or every rule: Rule {
+    if rule.suits(field.kind) and rank(rule) < rank(result) {
+      total_cost(result, changes) < total_cost(rule, changes)
+    }
+  }
+
   var best = copy field.rule, least = cost(field.rule, changes)
-  for rule in candidates(field.kind, changes) {
+  rules = candidates(field.kind, changes)
+  for i, rule in rules {
+    invariant least == total_cost(best, changes) and best.suits(field.kind)
+    invariant every k in 0..i { least <= total_cost(rules[k], changes) }
+    invariant best == field.rule or least < total_cost(field.rule, changes)
+    invariant best == field.rule or every k in 0..rules.size {
+      if rank(rules[k]) < rank(best) { least < total_cost(rules[k], changes) }
+    }
+
     bytes = cost(rule, changes)
     if bytes < least { (best, least) = (rule, bytes) }
   }
@@ -115,9 +135,16 @@ fn candidates(kind: Kind, changes: [Change]) -> List<Rule> {
   proved require every change in changes { change.value.fits(kind) }
 
   claim every rule in result { rule.suits(kind) }
+  claim every i in 0..result.size {
+    every k in 0..i { rank(result[k]) < rank(result[i]) }
+  }
+
   claim every rule: Rule {
     if rule.suits(kind) {
-      any candidate in result { total_cost(candidate, changes) <= total_cost(rule, changes) }
+      any candidate in result {
+        rank(candidate) == rank(rule)
+          and total_cost(candidate, changes) <= total_cost(rule, changes)
+      }
     }
   }
 
@@ -255,6 +282,43 @@ spec fn is_cheapest(
       sample_cost(rule, sample, field, reset_every)
         <= sample_cost(other, sample, field, reset_every)
     }
+  }
+}
+
+// Whether each field has kept its rule, or else has one that's cheaper than that, and cheaper than
+// every rule that would be preferred to it.
+pub spec fn settles_ties(
+  trained: Schema,
+  schema: Schema,
+  sample: [List<Value>],
+  reset_every: ResetInterval,
+) -> Bool {
+  trained.fields.size == schema.fields.size and every i, field in schema.fields {
+    wins_ties(trained.fields[i].rule, field, sample, i, reset_every)
+  }
+}
+
+spec fn wins_ties(
+  rule: Rule,
+  before: Field,
+  sample: [List<Value>],
+  field: Size,
+  reset_every: ResetInterval,
+) -> Bool {
+  rule == before.rule or every other: Rule {
+    if other == before.rule or (other.suits(before.kind) and rank(other) < rank(rule)) {
+      sample_cost(rule, sample, field, reset_every) < sample_cost(other, sample, field, reset_every)
+    }
+  }
+}
+
+// The order of preference in NOTES.md, with the lowest first.
+spec fn rank(rule: Rule) -> Int {
+  match rule {
+    :copy => 0
+    :difference | :ending => 1
+    :increment(_) => 2
+    :default(_) => 3
   }
 }
 

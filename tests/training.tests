@@ -90,6 +90,43 @@ test "a field keeps its rule in a tie, as it does on an empty sample" {
   expect train(schema, column([:absent, :absent])).fields == schema.fields
 }
 
+// Checks that two rules cost the same, and that a field which had a worse one is given the first.
+fn expect_preferred(kind: Kind, sample: [List<Value>], winner: Rule, loser: Rule, worse: Rule) {
+  expect costs(single(kind, winner), sample) == costs(single(kind, loser), sample)
+  expect train(single(kind, worse), sample).fields[0].rule == winner
+
+  // The loser is as cheap, so a field that already has it keeps it.
+  expect train(single(kind, loser), sample).fields[0].rule == loser
+}
+
+test "a tie goes to copy, then difference or ending, then increment, then default" {
+  expect_preferred(:int, numbers([5, 5, 5, 6, 6, 6]), :copy, :difference, :default(:absent))
+  expect_preferred(:int, numbers([900, 901, 903]), :difference, :increment(1), :copy)
+  expect_preferred(:int, numbers([1, 2]), :increment(1), :default(:int(1)), :copy)
+
+  runs = texts(["ab", "ab", "ab", "abc", "abc", "abc"])
+  expect_preferred(:text, runs, :copy, :ending, :default(:absent))
+
+  items = texts(["item-1", "item-2", "item-3"])
+  expect_preferred(:text, items, :ending, :default(:text("item-1")), :copy)
+}
+
+test "of two defaults or two steps that tie, the one that the sample shows first is chosen" {
+  (a, b) = (Rule.default(:text("a")), Rule.default(:text("b")))
+  expect_preferred(:text, texts(["a", "b", "a", "b"]), a, b, :copy)
+  expect_preferred(:text, texts(["b", "a", "b", "a"]), b, a, :copy)
+  expect_preferred(:int, numbers([1, 3, 5, 6, 7]), :increment(2), :increment(1), :copy)
+  expect_preferred(:int, numbers([1, 2, 3, 5, 7]), :increment(1), :increment(2), :copy)
+}
+
+test "training again changes nothing" (seed: u64, count: RecordCount, interval: Interval) {
+  var rng = random.new(seed)
+  schema = samples.schema(edit rng, 4)
+  sample = samples.records(edit rng, schema, count)
+  trained = train(schema, sample, interval)
+  expect train(trained, sample, interval) == trained
+}
+
 test "no other rule makes a writer send less" (seed: u64, count: RecordCount, interval: Interval) {
   var rng = random.new(seed)
   schema = samples.schema(edit rng, 2)
