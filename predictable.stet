@@ -50,5 +50,8 @@ pub fn costs(
   sample: [List<Value>],
   reset_every: ResetInterval = message.default_reset_interval,
 ) -> List<Int> fails BadSample {
+  claim succeeds == every record in sample { schema.accepts(record) }
+  claim if succeeds { trainer.are_costs(result, schema, sample, reset_every) }
+
   trainer.costs(schema, sample, reset_every)
 }

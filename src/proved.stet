@@ -82,7 +82,7 @@ pub fn stream_is_read_exactly(
 }
 
 // The sequence number of message n.
-spec fn numbered(first: Sequence, n: Size) -> Sequence { (first + n) % (1 << 63) }
+internal spec fn numbered(first: Sequence, n: Size) -> Sequence { (first + n) % (1 << 63) }
 
 // Whether the bytes are message n.
 spec fn is_sent(

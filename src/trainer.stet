@@ -46,11 +46,7 @@ pub fn train(schema: Schema, sample: [List<Value>], reset_every: ResetInterval) 
 pub fn costs(schema: Schema, sample: [List<Value>], reset_every: ResetInterval) -> List<Int>
     fails BadSample {
   claim succeeds == every record in sample { schema.accepts(record) }
-  claim if succeeds {
-    result.size == schema.fields.size and every i, field in schema.fields {
-      result[i] == sample_cost(field.rule, sample, i, reset_every)
-    }
-  }
+  claim if succeeds { are_costs(result, schema, sample, reset_every) }
 
   check_sample(schema, sample)
   List.filled_by(schema.fields.size, i => {
@@ -256,6 +252,18 @@ fn sent_size(edit scratch: List<u8>, rule: Rule, change: Change) -> Size {
 
 // ## Terms for the claims
 
+// Whether each number is the bytes that its field takes under its rule.
+pub spec fn are_costs(
+  bytes: [Int],
+  schema: Schema,
+  sample: [List<Value>],
+  reset_every: ResetInterval,
+) -> Bool {
+  bytes.size == schema.fields.size and every i, field in schema.fields {
+    bytes[i] == sample_cost(field.rule, sample, i, reset_every)
+  }
+}
+
 // Whether `trained` has the schema's names and kinds, each with a rule that no other beats.
 pub spec fn is_cheapest_version(
   trained: Schema,
@@ -323,7 +331,7 @@ spec fn rank(rule: Rule) -> Int {
 }
 
 // The bytes that a field adds to the sample's messages, by the format that the writer follows.
-spec fn sample_cost(
+internal spec fn sample_cost(
   rule: Rule,
   sample: [List<Value>],
   field: Size,
@@ -332,7 +340,7 @@ spec fn sample_cost(
   range_list(0, sample.size).sum(n => record_cost(rule, sample, n, field, reset_every))
 }
 
-spec fn record_cost(
+internal spec fn record_cost(
   rule: Rule,
   sample: [List<Value>],
   n: Int,

@@ -39,6 +39,17 @@ test "the costs add up to what a writer sends" (seed: u64, count: RecordCount, i
   expect costs(schema, sample, interval).sum() + overhead == stream_size(schema, sample, interval)
 }
 
+test "unless they're told otherwise, the trainer and the writer both reset every 100 messages" {
+  expect Writer.new(single(:int)).reset_every == 100
+  expect costs(single(:int), numbers(List.filled(100, 7))) == [1]
+  expect costs(single(:int), numbers(List.filled(101, 7))) == [2]
+
+  // Only a second reset makes a default cheaper than copy here.
+  runs = [1, 1] + List.filled(98, 7)
+  expect train(single(:int), numbers(runs)).fields[0].rule == :copy
+  expect train(single(:int), numbers(runs + [7])).fields[0].rule == :default(:int(7))
+}
+
 test "a sample that doesn't fit is refused, with the record's index" {
   expect costs(single(:int), column([:int(1), :text("no")])) fails BadSample {
     index: 1,
