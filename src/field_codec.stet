@@ -53,7 +53,7 @@ fn contents(value: Value) -> [u8] {
 
 // ## The format, for the claims
 // Each writer below claims to append these bytes. Each reader claims that if they come next, it
-// finds the same value and moves past them.
+// finds the same value and moves past them, and that it fails if the input ends among them.
 
 // The one value that a rule predicts, as the table in README.md gives it. This calls none of the
 // code above, so that a slip there can't change what's claimed too.
@@ -124,6 +124,28 @@ spec fn shared_size(a: [u8], b: [u8]) -> Int {
   if a.size == 0 or b.size == 0 or a[0] != b[0] { 0 } else { 1 + shared_size(a[1..], b[1..]) }
 }
 
+// Whether `part` is the start of `whole`, with at least one byte missing.
+internal spec fn is_cut_from(part: [u8], whole: [u8]) -> Bool {
+  part.size < whole.size and part == whole[..part.size]
+}
+
+// Only a varint's last byte ends it, so one that's cut short is never read as another number.
+internal proof fn cut_number_has_no_end(part: [u8], n: Int) {
+  require n >= 0, is_cut_from(part, leb128.encoding(n))
+
+  claim leb128.end(part, 0) == 0
+
+  only_last_byte_ends(n)
+}
+
+proof fn only_last_byte_ends(n: Int) {
+  require n >= 0
+
+  claim every i in 0..leb128.encoding(n).size - 1 { leb128.encoding(n)[i] >= 128 }
+
+  if n >= 128 { only_last_byte_ends(n / 128) }
+}
+
 // ## Writing
 
 internal fn put_field(edit out: List<u8>, rule: Rule, previous: Value, value: Value) {
@@ -174,6 +196,10 @@ internal fn read_field(edit input: Cursor, kind: Kind, rule: Rule, edit value: V
     }
   }
 
+  claim every sent: Value {
+    if sent.fits(kind) and is_cut_from(old input.rest, field_bytes(rule, old value, sent)) { fails }
+  }
+
   n = read_code(edit input) else {
     value = :absent
     return
@@ -215,6 +241,18 @@ fn read_contents(edit input: Cursor, rule: Rule, n: u64, edit bytes: List<u8>) {
     }
   }
 
+  claim every sent: List<u8> {
+    if n == contents_code(rule, old bytes, sent)
+        and is_cut_from(old input.rest, after_code(rule, old bytes, sent)) {
+      fails
+    }
+  } by {
+    spec size = sent.size - shared_size(old bytes, sent)
+    if is_cut_from(old input.rest, leb128.encoding(size)) {
+      cut_number_has_no_end(old input.rest, size)
+    }
+  }
+
   if rule is :ending {
     if n > u64(bytes.size) { fail Damaged.ending_too_long }
     bytes.truncate(bytes.size - Int(n))
@@ -235,6 +273,15 @@ fn read_code(edit input: Cursor) -> u64? {
   claim every n: u64 {
     if (old input.rest).starts_with(code_bytes(n)) {
       succeeds and result == n and old input.rest == code_bytes(n) + input.rest
+    }
+  }
+
+  claim if (old input.rest).is_empty() { fails }
+  claim every n: u64 {
+    if is_cut_from(old input.rest, code_bytes(n)) { fails }
+  } by {
+    if old input.rest.size > 0 and is_cut_from(old input.rest, code_bytes(n)) {
+      cut_number_has_no_end((old input.rest)[1..], (n + 1) / 128)
     }
   }
 

@@ -3,7 +3,7 @@
 import cursor { Cursor }
 import leb128
 import ./damage { Damaged }
-import ./field_codec
+import ./field_codec { is_cut_from }
 import ./message { Sequence, Stamp }
 import ./schema { Schema, Value }
 
@@ -36,6 +36,8 @@ pub fn Reader.read(edit self, bytes: [u8]) -> List<Value>? fails Damaged {
 
   claim if @sequence is some(sequence) { (old self).may_yield(bytes, sequence) }
   claim @took_in(old self, bytes, succeeds)
+  claim if (old self).is_cut_short(bytes) { @sequence is none }
+  claim if is_foreign_reset(bytes, @schema) { fails Damaged.other_schema }
 
   @receive(bytes)
   copy (try @record())
@@ -48,6 +50,8 @@ pub fn Reader.receive(edit self, bytes: [u8]) fails Damaged {
   claim if fails { @sequence is none }
   claim if @sequence is some(sequence) { (old self).may_yield(bytes, sequence) }
   claim @took_in(old self, bytes, succeeds)
+  claim if (old self).is_cut_short(bytes) { @sequence is none }
+  claim if is_foreign_reset(bytes, @schema) { fails Damaged.other_schema }
 
   // Only a message that's read to its end puts a number back, so anything else stops the reader.
   latest = @sequence.take()
@@ -87,6 +91,22 @@ fn read_message(bytes: [u8], schema: Schema, latest: Sequence?, edit values: [Va
     }
   }
 
+  claim every whole: List<u8>, stamp: Stamp, previous: List<Value>, record: List<Value> {
+    if schema.accepts(record)
+        and message.is_message(whole, schema, stamp, previous, record)
+        and is_cut_from(bytes, whole) {
+      if not stamp.is_reset and not stamp.follows(latest) {
+        fails or result is none
+      } else if previous == message.basis(stamp, old values) {
+        fails
+      }
+    }
+  } by {
+    header_survives_cut(bytes, whole, schema, stamp, previous, record)
+  }
+
+  claim if is_foreign_reset(bytes, schema) { fails Damaged.other_schema }
+
   var input = cursor.new(bytes)
   bitmap = input.bytes(message.bitmap_size(values.size))
   stamp = Stamp.of(input.varint())
@@ -112,7 +132,19 @@ fn read_fields(edit input: Cursor, schema: Schema, bitmap: [u8], edit values: [V
     }
   }
 
+  claim every record: List<Value> {
+    if ends_early(old input.rest, schema, bitmap, old values, record) { fails }
+  }
+
   for i, field in schema.fields {
+    invariant every record: List<Value> {
+      if ends_early(old input.rest, schema, bitmap, old values, record) {
+        values[..i] == record[..i]
+          and old input.rest
+            == message.fields_bytes(schema.fields, old values, record, i) + input.rest
+      }
+    }
+
     invariant every record: List<Value> {
       if comes_next(old input.rest, schema, bitmap, old values, record) {
         values[..i] == record[..i]
@@ -124,6 +156,15 @@ fn read_fields(edit input: Cursor, schema: Schema, bitmap: [u8], edit values: [V
     prove every record: List<Value> {
       if comes_next(old input.rest, schema, bitmap, old values, record) {
         input.rest.starts_with(field_codec.sent_bytes(field.rule, values[i], record[i]))
+      }
+    } by {
+      message.fields_only_add(schema.fields, old values, record, i + 1, record.size)
+    }
+
+    prove every record: List<Value> {
+      if ends_early(old input.rest, schema, bitmap, old values, record) {
+        sent = field_codec.sent_bytes(field.rule, values[i], record[i])
+        input.rest.starts_with(sent) or is_cut_from(input.rest, sent)
       }
     } by {
       message.fields_only_add(schema.fields, old values, record, i + 1, record.size)
@@ -177,4 +218,81 @@ spec fn comes_next(
     and schema.accepts(record)
     and message.marks_defiant(bitmap, schema.fields, previous, record, record.size)
     and rest == message.fields_bytes(schema.fields, previous, record, record.size)
+}
+
+// The same, but the rest is cut short.
+spec fn ends_early(
+  rest: [u8],
+  schema: Schema,
+  bitmap: [u8],
+  previous: [Value],
+  record: [Value],
+) -> Bool {
+  previous.size == record.size
+    and schema.accepts(record)
+    and message.marks_defiant(bitmap, schema.fields, previous, record, record.size)
+    and is_cut_from(rest, message.fields_bytes(schema.fields, previous, record, record.size))
+}
+
+// Whether the bytes are only the start of a sound message, which is out of sequence or was
+// predicted from what the reader holds.
+spec fn Reader.is_cut_short(self, bytes: [u8]) -> Bool {
+  any whole: List<u8>, stamp: Stamp, previous: List<Value>, record: List<Value> {
+    @schema.accepts(record)
+      and message.is_message(whole, @schema, stamp, previous, record)
+      and is_cut_from(bytes, whole)
+      and (not (stamp.is_reset or stamp.follows(@sequence))
+        or previous == message.basis(stamp, @values))
+  }
+}
+
+// Whether the bytes are a reset with another fingerprint. Its bitmap has to be as long as this
+// schema's, since that's how a reader finds the stamp.
+spec fn is_foreign_reset(bytes: [u8], schema: Schema) -> Bool {
+  any other: Schema, stamp: Stamp, previous: List<Value>, record: List<Value> {
+    other.fingerprint != schema.fingerprint
+      and message.bitmap_size(other.fields.size) == message.bitmap_size(schema.fields.size)
+      and stamp.is_reset
+      and message.is_message(bytes, other, stamp, previous, record)
+  }
+}
+
+// If a cut leaves a whole header, that's the message's own, and it's the fields that end early.
+proof fn header_survives_cut(
+  bytes: [u8],
+  whole: [u8],
+  schema: Schema,
+  stamp: Stamp,
+  previous: [Value],
+  record: [Value],
+) {
+  spec size = message.bitmap_size(schema.fields.size)
+  spec stamp_size = leb128.end(bytes[min(size, bytes.size)..], 0)
+  spec header_end = size + stamp_size + if stamp.is_reset { 4 } else { 0 }
+
+  claim if schema.accepts(record)
+      and message.is_message(whole, schema, stamp, previous, record)
+      and is_cut_from(bytes, whole)
+      and stamp_size > 0 {
+    stamp_in(bytes, schema) == stamp
+      and (bytes.size < header_end
+        or ends_early(bytes[header_end..], schema, bytes[..size], previous, record))
+  }
+
+  if schema.accepts(record)
+      and message.is_message(whole, schema, stamp, previous, record)
+      and is_cut_from(bytes, whole)
+      and stamp_size > 0 {
+    number = stamp.number()
+    prove whole[size..].starts_with(leb128.encoding(number))
+    if is_cut_from(bytes[size..], leb128.encoding(number)) {
+      field_codec.cut_number_has_no_end(bytes[size..], number)
+    }
+
+    prove bytes[size..].starts_with(leb128.encoding(number))
+    leb128.reads_back(bytes[size..], number)
+    prove bytes[..size] == whole[..size]
+    prove header_end == size + message.header_bytes(schema, stamp).size
+    prove whole[header_end..] == message.fields_bytes(schema.fields, previous, record, record.size)
+  }
 }

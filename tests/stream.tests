@@ -61,6 +61,24 @@ test "a record is yielded exactly when all since a reset arrived in order" (
   }
 }
 
+test "a message that's cut anywhere is reported as cut short" (seed: u64, width: FieldCount) {
+  var rng = random.new(seed)
+  schema = samples.schema(edit rng, width)
+
+  // From 63, the stamp grows to two bytes, so a cut can fall inside it.
+  var writer = Writer.new(schema, 3, first_sequence: 63), reader = Reader.new(schema)
+  for record in samples.records(edit rng, schema, 4) {
+    message = writer.write(record)
+    for size in 0..message.size {
+      var unlucky = copy reader
+      expect unlucky.read(message[..size]) fails :truncated
+      expect unlucky.sequence is none
+    }
+
+    expect reader.read(message) == record
+  }
+}
+
 test "any values are read back exactly" (rows: List<(Int?, Text?, List<u8>?)>, first: Sequence) {
   schema = Schema.new([
     Field { name: "a", kind: :int, rule: :difference },
