@@ -238,12 +238,23 @@ spec fn ends_early(
 // predicted from what the reader holds.
 spec fn Reader.is_cut_short(self, bytes: [u8]) -> Bool {
   any whole: List<u8>, stamp: Stamp, previous: List<Value>, record: List<Value> {
-    @schema.accepts(record)
-      and message.is_message(whole, @schema, stamp, previous, record)
-      and is_cut_from(bytes, whole)
-      and (not (stamp.is_reset or stamp.follows(@sequence))
-        or previous == message.basis(stamp, @values))
+    @is_cut_message(bytes, whole, stamp, previous, record)
   }
+}
+
+internal spec fn Reader.is_cut_message(
+  self,
+  bytes: [u8],
+  whole: [u8],
+  stamp: Stamp,
+  previous: [Value],
+  record: [Value],
+) -> Bool {
+  is_in_sequence = stamp.is_reset or stamp.follows(@sequence)
+  @schema.accepts(record)
+    and message.is_message(whole, @schema, stamp, previous, record)
+    and is_cut_from(bytes, whole)
+    and (not is_in_sequence or previous == message.basis(stamp, @values))
 }
 
 // Whether the bytes are a reset with another fingerprint. Its bitmap has to be as long as this
