@@ -86,6 +86,8 @@ what's read.
   Otherwise a reader that misses its first messages could take it for the old writer.
 - **Give readers the new schema when you retrain.** Until then, they fail with `:other_schema` at
   each reset. A trained default is a value from your sample, so look before you publish one.
+- **Start a new stream when you add or remove fields.** If that changes the size of the bitmap, an old
+  reader can't find the fingerprint, and on rare occasions yields a wrong record.
 
 ## The format
 A message is the bitmap, a varint with the sequence number and a reset flag, a CRC-32 of the schema
