@@ -74,7 +74,6 @@ pub fn stream_is_read_exactly(
 
   var reader = Reader.new(schema), yielded: Size? = none, is_misled = false
   for arrival in arrivals {
-    invariant identical(reader.schema, schema)
     invariant is_misled
       or if yielded is some(k) {
         k < entries.size

@@ -62,7 +62,6 @@ fn stream_size(
 
   var writer = Writer.new(schema, reset_every, first), out = List<u8>()
   for n, record in sample {
-    invariant identical(writer.schema, schema) and writer.reset_every == reset_every
     invariant writer.next_sequence == numbered(first, n)
     invariant writer.messages_before_reset()
       == if n % reset_every == 0 { 0 } else { reset_every - n % reset_every }

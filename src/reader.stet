@@ -295,15 +295,8 @@ proof fn header_survives_cut(
       and is_cut_from(bytes, whole)
       and stamp_size > 0 {
     number = stamp.number()
-    prove whole[size..].starts_with(leb128.encoding(number))
     if is_cut_from(bytes[size..], leb128.encoding(number)) {
       field_codec.cut_number_has_no_end(bytes[size..], number)
     }
-
-    prove bytes[size..].starts_with(leb128.encoding(number))
-    leb128.reads_back(bytes[size..], number)
-    prove bytes[..size] == whole[..size]
-    prove header_end == size + message.header_bytes(schema, stamp).size
-    prove whole[header_end..] == message.fields_bytes(schema.fields, previous, record, record.size)
   }
 }

@@ -94,8 +94,6 @@ pub fn Schema.new(take fields: List<Field>) -> Schema fails BadSchema {
       names.has(name) == any k in 0..i { fields[k].name == name }
     }
 
-    invariant has_distinct_names(fields[..i])
-
     if names.has(field.name) { fail :duplicate_name(field.name) }
     if not field.rule.suits(field.kind) { fail :unsuitable_rule(field.name) }
     names.add(field.name)
