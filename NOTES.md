@@ -2,12 +2,13 @@
 
 ## Open questions about the spec
 - **May the format change, so that a reader can always find a reset's fingerprint?** The spec puts
-  the bitmap first, and its size depends on the schema. If a new writer's bitmap is longer or shorter
-  than the reader's, as with 9 fields in place of 8, the reader looks for the stamp in the wrong
-  place. One that's in step with the old writer can then, rarely, take the new one's reset for its
-  next message and yield a wrong record, even if `first_sequence` is higher than any before
-  (tests/other_schema.tests has a case). A bitmap that gave its own size would end that, but no saved
-  stream could be read any more. So for now, a schema that gains or loses fields needs a new stream.
+  the bitmap first, and its size depends on the schema. If a new writer's bitmap is longer or
+  shorter than the reader's, as with 9 fields in place of 8, the reader looks for the stamp in the
+  wrong place. One that's in step with the old writer can then, rarely, take the new one's reset for
+  its next message and yield a wrong record, even if `first_sequence` is higher than any before
+  (tests/other_schema.tests has a case). A bitmap that gave its own size would end that, but no
+  saved stream could be read any more. So for now, a schema that gains or loses fields needs a new
+  stream.
 - **Is a repeated or late message a gap?** The spec only speaks of gaps. Here any message that isn't
   the next one stops the reader until a reset, and a reset is accepted whatever its number, so that
   a reader can follow a writer that has restarted. The price is that a reset which arrives twice
@@ -26,8 +27,8 @@
 5. Whenever I join, the next reset lets me in, and it's never further off than the reset interval.
 6. No rule would send a field of my sample in fewer bytes than the one that the trainer suggests.
 7. No bytes that arrive can crash my reader.
-8. A message that's cut short never gives me a record, and nor does a reset from a writer that has
-   the same fields with other rules. Each counts as a gap.
+8. A message that's cut short never gives me a record, and nor does a reset from a writer whose
+   retrained schema has another fingerprint. Each counts as a gap.
 9. A schema that I saved as JSON stays readable, and keeps its fingerprint.
 
 ## Other rules

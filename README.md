@@ -86,8 +86,8 @@ what's read.
   Otherwise a reader that misses its first messages could take it for the old writer.
 - **Give readers the new schema when you retrain.** Until then, they fail with `:other_schema` at
   each reset. A trained default is a value from your sample, so look before you publish one.
-- **Start a new stream when you add or remove fields.** If that changes the size of the bitmap, an old
-  reader can't find the fingerprint, and on rare occasions yields a wrong record.
+- **Start a new stream when you add or remove fields.** If that changes the size of the bitmap, an
+  old reader can't find the fingerprint, and on rare occasions yields a wrong record.
 
 ## The format
 A message is the bitmap, a varint with the sequence number and a reset flag, a CRC-32 of the schema
@@ -98,16 +98,50 @@ On the eight-field feed in bench/main.stet, a message averages 12 bytes. Writing
 takes about 0.2 µs, and training on a million records about 4 s.
 
 ## What's proved
+**Reading** (src/proved.stet)
 - However one writer's messages are lost, repeated or reordered, and whenever a reader with the same
   schema joins, it yields exactly the records that were written, absent values included. It yields a
   record just when its message is a reset, or directly follows the one that it has just yielded.
-- Resets come first, at each interval and on request, and at no other time.
-- A message's bitmap marks just the fields that defy prediction, and only those are sent. That each
-  rule predicts what the table says is only tested.
+- That still holds if some of those messages are cut short, or if resets with another fingerprint
+  and a bitmap of the same size arrive among them. Each yields nothing and counts as a gap, and such
+  a reset fails with `:other_schema`.
+- Whatever bytes have arrived, the writer's next reset is read exactly. After a failure, a reader
+  yields nothing until a reset.
 - No bytes can make a reader panic or hang, nor any record a writer, short of running out of memory.
-  After a failure, a reader yields nothing until a reset.
-- No rule that suits a field, with any default or step, sends its sample in fewer bytes than the one
-  that `train` suggests. That the trainer places resets just as a writer does is only tested.
 
-Also only tested are the exact bytes (by hand, and against a plain model), the checks in
-`Schema.new`, the JSON, and refusing damaged messages and other schemas.
+**Writing** (src/writer.stet)
+- Resets come first, at each interval and on request, and at no other time.
+- A message's bitmap marks just the fields that differ from what the table of rules predicts. Only
+  those are sent, in the bytes that the format gives.
+- A record is refused just when it doesn't fit the schema, and then nothing changes.
+
+**Training** (src/proved_costs.stet and predictable.stet)
+- `costs` gives each field's bytes. With the bitmaps, stamps and fingerprints, they add up to exactly
+  what a new writer sends for the sample, at the same interval and with no requested resets.
+- No other rules, for one field or for all, with any default or step, make that writer send fewer
+  bytes than those that `train` suggests.
+- A field keeps its rule unless another is cheaper. Otherwise a tie goes to copy, then difference or
+  ending, then increment, then default.
+- A sample is refused just when one of its records doesn't fit the schema.
+
+**Schemas** (src/schema.stet and src/proved.stet)
+- `Schema.new` accepts just the fields whose names differ and whose rules suit their kinds.
+- Every schema's fingerprint, trained or not, is the CRC-32 of its names, kinds and rules, in order.
+- Fields that are saved as JSON read back as the same schema, with the same fingerprint.
+
+### Where the proofs stop
+- Bytes that happen to be a sound next message are read as one, and the reader may then be wrong
+  until a reset. They can come from a flipped bit, a second writer, or a reset whose bitmap is of
+  another size. Two schemas also share a fingerprint about one time in four billion.
+- The proofs about training and schemas cover the calls that return. That those never panic or hang
+  is only tested, with samples of up to 500,000 records or 50,001 fields.
+
+### What's only tested
+- That the JSON, the fingerprints and the messages stay as they are from one version to the next.
+  tests/saved.tests pins each rule with each kind, and tests/model.tests is a second, plain version
+  of the format.
+- Which failure is reported for a cut or otherwise damaged message, a bad record or a bad schema,
+  and that damage such as bytes left over, a spare bit or invalid text is refused at all.
+- That a waiting reader doesn't join a stream whose bitmap is of another size.
+- Which of two equally cheap defaults or steps is suggested, and that the interval is 100 unless you
+  give one.
