@@ -107,6 +107,7 @@ takes about 0.2 µs, and training on a million records about 4 s.
   a reset fails with `:other_schema`.
 - Whatever bytes have arrived, the writer's next reset is read exactly. After a failure, a reader
   yields nothing until a reset.
+- Even from damaged bytes, a record has one value for each field, absent or of that field's kind.
 - No bytes can make a reader panic or hang, nor any record a writer, short of running out of memory.
 
 **Writing** (src/writer.stet)

@@ -188,6 +188,9 @@ fn put_code(edit out: List<u8>, n: u64) {
 
 // Turns the previous value into the one that comes next in the input.
 internal fn read_field(edit input: Cursor, kind: Kind, rule: Rule, edit value: Value) {
+  proved require value.fits(kind)
+
+  claim value.fits(kind)
   claim every sent: Value {
     if sent.fits(kind) and (old input.rest).starts_with(field_bytes(rule, old value, sent)) {
       succeeds

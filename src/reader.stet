@@ -15,7 +15,8 @@ pub type Reader {
   pub readonly sequence: Sequence?,
   values: List<Value>,
 }
-  claim @values.size == @schema.fields.size
+  // Whatever bytes have arrived, each field has one value, which is absent or of the field's kind.
+  claim @schema.accepts(@values)
 
 // A new reader waits for a reset, so it can join a stream at any point.
 pub fn Reader.new(take schema: Schema) -> Reader {
@@ -74,8 +75,9 @@ pub fn Reader.record(self) -> [Value]? {
 // Turns the previous record into the message's, and returns its number. Returns none if the message
 // depends on one that wasn't read.
 fn read_message(bytes: [u8], schema: Schema, latest: Sequence?, edit values: [Value]) -> Sequence? {
-  require values.size == schema.fields.size
+  proved require schema.accepts(values)
 
+  claim schema.accepts(values)
   claim if succeeds and result is some(sequence) {
     stamp = stamp_in(bytes, schema)
     stamp.sequence == sequence and (stamp.is_reset or stamp.follows(latest))
@@ -124,8 +126,10 @@ fn read_message(bytes: [u8], schema: Schema, latest: Sequence?, edit values: [Va
 }
 
 fn read_fields(edit input: Cursor, schema: Schema, bitmap: [u8], edit values: [Value]) {
-  require values.size == schema.fields.size, bitmap.size == message.bitmap_size(values.size)
+  require bitmap.size == message.bitmap_size(values.size)
+  proved require schema.accepts(values)
 
+  claim schema.accepts(values)
   claim every record: List<Value> {
     if comes_next(old input.rest, schema, bitmap, old values, record) {
       succeeds and values == record and input.is_at_end()
@@ -137,6 +141,7 @@ fn read_fields(edit input: Cursor, schema: Schema, bitmap: [u8], edit values: [V
   }
 
   for i, field in schema.fields {
+    invariant schema.accepts(values)
     invariant every record: List<Value> {
       if ends_early(old input.rest, schema, bitmap, old values, record) {
         values[..i] == record[..i]
