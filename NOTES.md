@@ -26,7 +26,7 @@
 4. After a gap, I get nothing until a reset. A lost message never gives me a wrong record.
 5. Whenever I join, the next reset lets me in, and it's never further off than the reset interval.
 6. No rule would send a field of my sample in fewer bytes than the one that the trainer suggests.
-7. No bytes that arrive can crash my reader.
+7. No bytes that arrive can crash my reader, or make it slower to receive later messages.
 8. A message that's cut short never gives me a record, and nor does a reset from a writer whose
    retrained schema has another fingerprint. Each counts as a gap.
 9. A schema that I saved as JSON stays readable, and keeps its fingerprint.

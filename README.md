@@ -109,6 +109,8 @@ takes about 0.2 µs, and training on a million records about 4 s.
   yields nothing until a reset.
 - Even from damaged bytes, a record has one value for each field, absent or of that field's kind.
 - No bytes can make a reader panic or hang, nor any record a writer, short of running out of memory.
+- The steps that `receive` takes are limited by the sizes of the message and the schema, however long
+  the values have grown. `read` also copies the record.
 
 **Writing** (src/writer.stet)
 - Resets come first, at each interval and on request, and at no other time.

@@ -226,57 +226,93 @@ internal fn read_field(edit input: Cursor, kind: Kind, rule: Rule, edit value: V
     return
   }
 
-  // The previous value's memory is reused, so a steady stream doesn't allocate.
-  var bytes = into_contents(replace(edit value, :absent))
-  read_contents(edit input, rule, n, edit bytes)
+  (kept, ending) = read_ending(edit input, rule, n, contents(value))
 
-  // An ending can start in the middle of a character, so it's the whole text that's validated.
+  // The previous value's memory is reused, and the part that's kept isn't looked at again.
+  previous = replace(edit value, :absent)
   value = if kind == :text {
-    :text(bytes.into_text() else fail Damaged.invalid_text)
+    :text(text_with_ending(if take previous is :text(text) { text } else { "" }, kept, ending))
   } else {
+    var bytes: List<u8> = if take previous is :bytes(held) { held } else { [] }
+    bytes.truncate(kept)
+    bytes.extend(ending)
     :bytes(bytes)
   }
 }
 
-fn into_contents(take value: Value) -> List<u8> {
-  match take value {
-    :text(text) => text.into_bytes()
-    :bytes(bytes) => bytes
-    :absent | :int(_) => []
-  }
-}
+// Reads what follows the code for n. Returns how many of the previous bytes are kept, which is 0 if
+// the value is sent whole, and the bytes that come after those.
+fn read_ending(edit input: Cursor, rule: Rule, n: u64, previous: [u8]) -> (Size, [u8]) {
+  from input
 
-// Reads what follows the code for n, and applies it to the previous bytes.
-fn read_contents(edit input: Cursor, rule: Rule, n: u64, edit bytes: List<u8>) {
+  claim cost.steps() <= 16
+  claim if succeeds {
+    result.0 <= previous.size and result.1.size <= old input.rest.size - input.rest.size
+  }
+
   claim every sent: List<u8> {
-    if n == contents_code(rule, old bytes, sent)
-        and (old input.rest).starts_with(after_code(rule, old bytes, sent)) {
+    if n == contents_code(rule, previous, sent)
+        and (old input.rest).starts_with(after_code(rule, previous, sent)) {
       succeeds
-        and bytes == sent
-        and old input.rest == after_code(rule, old bytes, sent) + input.rest
+        and sent == previous[..result.0] + result.1
+        and old input.rest == after_code(rule, previous, sent) + input.rest
     }
   }
 
   claim every sent: List<u8> {
-    if n == contents_code(rule, old bytes, sent)
-        and is_cut_from(old input.rest, after_code(rule, old bytes, sent)) {
+    if n == contents_code(rule, previous, sent)
+        and is_cut_from(old input.rest, after_code(rule, previous, sent)) {
       fails
     }
   } by {
-    spec size = sent.size - shared_size(old bytes, sent)
+    spec size = sent.size - shared_size(previous, sent)
     if is_cut_from(old input.rest, leb128.encoding(size)) {
       cut_number_has_no_end(old input.rest, size)
     }
   }
 
   if rule is :ending {
-    if n > u64(bytes.size) { fail Damaged.ending_too_long }
-    bytes.truncate(bytes.size - Int(n))
-    bytes.extend(input.length_prefixed())
+    if n > u64(previous.size) { fail Damaged.ending_too_long }
+    (previous.size - Int(n), input.length_prefixed())
   } else {
     if n > u64(input.remaining()) { fail Damaged.truncated }
-    bytes.clear()
-    bytes.extend(input.bytes(Int(n)))
+    (0, input.bytes(Int(n)))
+  }
+}
+
+// Replaces all but the first `kept` bytes of a text.
+fn text_with_ending(take text: Text, kept: Size, ending: [u8]) -> Text {
+  proved require kept <= text.size
+
+  claim cost.steps() <= 24 + 4 * ending.size
+  claim succeeds == is_utf8((old text).bytes[..kept] + ending)
+  claim if succeeds { result.bytes == (old text).bytes[..kept] + ending }
+
+  // An ending can start inside a character, and is then validated along with its first bytes.
+  whole = text.first_bytes(kept).size
+  proof valid_after_valid(text.bytes[..whole], text.bytes[whole..kept] + ending)
+  if whole == kept {
+    text.truncate(whole)
+    text.add(ending.utf8() else fail Damaged.invalid_text)
+  } else {
+    joined = concat([text.bytes[whole..kept], ending])
+    text.truncate(whole)
+    text.add(joined.utf8() else fail Damaged.invalid_text)
+  }
+
+  text
+}
+
+// After valid text, the rest can be validated by itself.
+proof fn valid_after_valid(start: [u8], rest: [u8]) {
+  require is_utf8(start)
+
+  claim is_utf8(start + rest) == is_utf8(rest)
+
+  if is_utf8(rest) { utf8_join(start, rest) }
+  if is_utf8(start + rest) {
+    utf8_match(start + rest, start, 0)
+    utf8_chars_cut(start + rest, start.size)
   }
 }
 

@@ -73,6 +73,21 @@ test "an ending can start inside a character" {
   expect received(:text, :ending, :text("café"), bytes) == :text("cafè")
 }
 
+test "wherever an ending starts, it's accepted just when the whole text is valid" {
+  previous = "aé€😀"
+  for kept in 0..=previous.size {
+    // These finish characters of each size, or break them, or add whole ones.
+    for ending in List.filled_by(previous.size + 1, at => copy previous.bytes[at..]) {
+      bytes = concat([[u8(previous.size - kept + 1), u8(ending.size)], ending])
+      if concat([previous.bytes[..kept], ending]).into_text() is some(text) {
+        expect received(:text, :ending, :text(previous), bytes) == :text(text)
+      } else {
+        expect received(:text, :ending, :text(previous), bytes) fails Damaged.invalid_text
+      }
+    }
+  }
+}
+
 test "a damaged field is refused" {
   expect received(:int, :copy, :absent, []) fails Damaged.truncated
   expect received(:int, :copy, :absent, [0x80]) fails Damaged.truncated
