@@ -309,11 +309,7 @@ proof fn valid_after_valid(start: [u8], rest: [u8]) {
 
   claim is_utf8(start + rest) == is_utf8(rest)
 
-  if is_utf8(rest) { utf8_join(start, rest) }
-  if is_utf8(start + rest) {
-    utf8_match(start + rest, start, 0)
-    utf8_chars_cut(start + rest, start.size)
-  }
+  if is_utf8(start + rest) { utf8_match(start + rest, start, 0) }
 }
 
 // Returns the number that put_code was given, or none for the code 0.

@@ -148,7 +148,6 @@ fn read_fields(edit input: Cursor, schema: Schema, bitmap: [u8], edit values: [V
   }
 
   for i, field in schema.fields {
-    invariant schema.accepts(values)
     invariant cost.steps()
       <= 4 * (old input.rest.size - input.rest.size) + fields_work(schema.fields[..i])
     invariant every record: List<Value> {
