@@ -13,9 +13,12 @@
   the next one stops the reader until a reset, and a reset is accepted whatever its number, so that
   a reader can follow a writer that has restarted. The price is that a reset which arrives twice
   yields its record twice, under the same sequence number.
-- **How does a reader tell a restarted writer from the old one?** Only by sequence numbers, since a
-  stream id would add bytes to every message. So rules 1 and 4 are about one writer, and one that
-  takes over has to be given a `first_sequence` that's higher than any before.
+- **Should `Writer.new` insist on a `first_sequence`?** A reader tells a restarted or retrained
+  writer from the old one only by its numbers, and those start at 0 unless you say otherwise. If the
+  old writer sent 1000, and the new one sends 5000, which is lost, and then 5001, a reader yields 1001
+  (tests/takeover.tests). So rules 1 and 4 are about one writer, or one that takes over with higher
+  numbers. Removing the default would make callers choose, but break their code. A stream id would
+  end the risk, but change the format and add bytes to every message.
 - **What does "cheapest" count?** Here it's the bytes in the messages, with resets at the interval
   that the trainer is given. The size of the rule itself isn't counted, since no message carries it.
 

@@ -82,8 +82,9 @@ what's read.
 - **Deliver whole, undamaged messages.** On TCP or in a file, put a length before each, as
   `cursor.put_length_prefixed` does. There's no checksum on the values, so a flipped bit can give
   wrong records until the next reset.
-- **Give a restarted writer a `first_sequence` above every number that the stream has used.**
-  Otherwise a reader that misses its first messages could take it for the old writer.
+- **When you restart or retrain, give the new writer a `first_sequence` above every number that the
+  stream has used,** such as the old writer's `next_sequence`. Otherwise a reader that misses its
+  first messages can take it for the old writer, and yield wrong records.
 - **Give readers the new schema when you retrain.** Until then, they fail with `:other_schema` at
   each reset. A trained default is a value from your sample, so look before you publish one.
 - **Start a new stream when you add or remove fields.** If that changes the size of the bitmap, an
@@ -145,6 +146,7 @@ takes about 0.2 µs, and training on a million records about 4 s.
   of the format.
 - Which failure is reported for a cut or otherwise damaged message, a bad record or a bad schema,
   and that damage such as bytes left over, a spare bit or invalid text is refused at all.
+- That a restarted or retrained writer never misleads a reader, if its numbers are above the old one's.
 - That a waiting reader doesn't join a stream whose bitmap is of another size.
 - Which of two equally cheap defaults or steps is suggested, and that the interval is 100 unless you
   give one.

@@ -16,8 +16,8 @@ pub type Writer {
   claim @previous.size == @schema.fields.size
   claim 0 <= @until_reset < @reset_every
 
-// The first message is a reset. A writer that takes over from another, as after a restart, should
-// start at a number that the other never used, or a reader could take the two for one stream.
+// The first message is a reset. A writer that takes over from another, after a restart or with
+// retrained rules, has to start above the other's numbers, or a reader could take the two for one.
 pub fn Writer.new(
   take schema: Schema,
   reset_every: ResetInterval = message.default_reset_interval,

@@ -1,0 +1,72 @@
+// A second writer takes over a stream, after a restart or with retrained rules. The stream's law is
+// about one writer, so no proof covers that.
+
+import predictable { Field, Reader, Rule, Schema, Value, Writer }
+import random
+import ./samples
+
+type FieldCount = Int where 0 <= it <= 18
+type Interval = Int where 1 <= it <= 9
+
+// Which message arrives: the one that was written after the last to arrive, or any other.
+type Arrival = next | pick(u8)
+
+data Sent { message: List<u8>, record: List<Value>, fingerprint: u32, is_reset: Bool }
+
+fn send(edit writer: Writer, records: [List<Value>]) -> List<Sent> {
+  var sent = List<Sent>()
+  for i, record in records {
+    is_reset = i % writer.reset_every == 0
+    message = writer.write(record)
+    sent.push(Sent { message, record, fingerprint: writer.schema.fingerprint, is_reset })
+  }
+
+  sent
+}
+
+test "a writer that carries on the numbers never misleads a reader of either schema" (
+  seed: u64,
+  width: FieldCount,
+  interval: Interval,
+  is_retrained: Bool,
+  arrivals: List<Arrival>,
+) {
+  var rng = random.new(seed)
+  schema = samples.schema(edit rng, width)
+  (earlier, later) = (samples.records(edit rng, schema, 6), samples.records(edit rng, schema, 6))
+  new_schema = if is_retrained { predictable.train(schema, later, interval) } else { schema }
+
+  var writer = Writer.new(schema, interval), sent = send(edit writer, earlier)
+  writer = Writer.new(new_schema, interval, first_sequence: writer.next_sequence)
+  sent += send(edit writer, later)
+
+  for own in [schema, new_schema] {
+    var reader = Reader.new(own), n = -1, has_yielded = false
+    for arrival in arrivals {
+      last = n
+      n = (if arrival is :pick(index) { Int(index) } else { n + 1 }) % sent.size
+      is_own = sent[n].fingerprint == own.fingerprint
+      is_due = is_own and (sent[n].is_reset or (has_yielded and n == last + 1))
+      if is_due {
+        expect reader.read(sent[n].message) == sent[n].record and reader.sequence == n
+      } else if sent[n].is_reset {
+        expect reader.read(sent[n].message) fails :other_schema
+      } else {
+        expect reader.read(sent[n].message) is none
+      }
+
+      has_yielded = is_due
+    }
+  }
+}
+
+// This is the case behind the open question in NOTES.md.
+test "a writer that starts again from 0 can send the very bytes of a reader's next message" {
+  (rule, misread) = each((Rule.difference, 1001), (Rule.copy, 6001))
+  var newcomer = Writer.new(Schema.new([Field { name: "cents", kind: :int, rule }]))
+  _ = newcomer.write([:int(5000)])  // This reset is lost.
+
+  var writer = Writer.new(Schema.new([Field { name: "cents", kind: :int, rule: :difference }]))
+  _ = writer.write([:int(1000)])
+  expect newcomer.write([:int(5001)]) == writer.write([:int(misread)])
+}
