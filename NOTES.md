@@ -6,19 +6,29 @@
   shorter than the reader's, as with 9 fields in place of 8, the reader looks for the stamp in the
   wrong place. One that's in step with the old writer can then, rarely, take the new one's reset for
   its next message and yield a wrong record, even if `first_sequence` is higher than any before
-  (tests/other_schema.tests has a case). A bitmap that gave its own size would end that, but no
-  saved stream could be read any more. So for now, a schema that gains or loses fields needs a new
-  stream.
+  (tests/other_schema.tests has the cases). A waiting reader can be misled too, by a value that
+  holds its fingerprint. A bitmap that gave its own size would end that, but no saved stream could
+  be read any more. So for now, a schema that gains or loses fields needs a new stream.
 - **Is a repeated or late message a gap?** The spec only speaks of gaps. Here any message that isn't
   the next one stops the reader until a reset, and a reset is accepted whatever its number, so that
-  a reader can follow a writer that has restarted. The price is that a reset which arrives twice
-  yields its record twice, under the same sequence number.
+  a reader can follow a writer that has restarted. The price is that an old reset takes the reader
+  back, so a replayed run of records is yielded twice, and that a link which delivers every message
+  twice gets 2 records in 100 through. A reader could ignore any number that it has passed, but then
+  it would never follow a writer that starts again from 0.
 - **Should `Writer.new` insist on a `first_sequence`?** A reader tells a restarted or retrained
   writer from the old one only by its numbers, and those start at 0 unless you say otherwise. If the
-  old writer sent 1000, and the new one sends 5000, which is lost, and then 5001, a reader yields 1001
-  (tests/takeover.tests). So rules 1 and 4 are about one writer, or one that takes over with higher
-  numbers. Removing the default would make callers choose, but break their code. A stream id would
-  end the risk, but change the format and add bytes to every message.
+  old writer sent 1000, and the new one sends 5000, which is lost, and then 5001, a reader yields
+  1001 (tests/takeover.tests). So rules 1 and 4 are about one writer, or one that takes over with
+  higher numbers. Removing the default would make callers choose, but break their code. A stream id
+  would end the risk, but change the format and add bytes to every message.
+- **Should a reader limit the size of a value?** The spec gives no limit, so there's none. A sender
+  that never resets can grow an `:ending` field until memory runs out, however small its messages
+  are. That's the one exception to rule 7. `Reader.new` could take a limit, and fail past it.
+- **Does the format have to stand up to damage or an attacker?** Here it doesn't. On the README's
+  feed, a third of single flipped bits yield a wrong record. And whoever chooses a sample's values
+  can give a retrained schema the old fingerprint, so that old readers yield the old default
+  (tests/other_schema.tests). A checksum on each message, and a cryptographic fingerprint, would
+  each change the format and add bytes.
 - **What does "cheapest" count?** Here it's the bytes in the messages, with resets at the interval
   that the trainer is given. The size of the rule itself isn't counted, since no message carries it.
 

@@ -74,7 +74,7 @@ what's read.
 | `Reader.new(schema)` | Joins a stream at any point, and waits for a reset. |
 | `reader.read(message)` | Returns the record, or none while it waits. If it fails on a damaged message, it then waits for a reset. |
 | `reader.receive(message)`, then `reader.record()` | Does the same, and lends the record without copying it. |
-| `reader.sequence` | The latest record's number, or none while it waits. A jump shows how many were lost. |
+| `reader.sequence` | The latest record's number, or none while it waits. A jump ahead shows how many were lost. |
 | `train(schema, sample, reset_every = 100)` | Returns the schema with the cheapest rule for each field. In a tie, a field keeps its rule. |
 | `costs(schema, sample, reset_every = 100)` | Returns the bytes that each field takes under its rule. |
 
@@ -82,13 +82,19 @@ what's read.
 - **Deliver whole, undamaged messages.** On TCP or in a file, put a length before each, as
   `cursor.put_length_prefixed` does. There's no checksum on the values, so a flipped bit can give
   wrong records until the next reset.
+- **Drop repeated messages before they reach the reader.** A repeat counts as a gap, unless it's a
+  reset. That's read again, with any repeats that follow it in order, so records can come twice.
+- **Limit the size of values, if you don't trust the sender.** Under `:ending`, each small message
+  can add to a value, and the reader sets no limit. Check `reader.record()`, and start a new reader
+  if a value is too long.
 - **When you restart or retrain, give the new writer a `first_sequence` above every number that the
   stream has used,** such as the old writer's `next_sequence`. Otherwise a reader that misses its
   first messages can take it for the old writer, and yield wrong records.
 - **Give readers the new schema when you retrain.** Until then, they fail with `:other_schema` at
   each reset. A trained default is a value from your sample, so look before you publish one.
 - **Start a new stream when you add or remove fields.** If that changes the size of the bitmap, an
-  old reader can't find the fingerprint, and on rare occasions yields a wrong record.
+  old reader can't find the fingerprint. It may wait with no error, or on rare occasions yield a
+  wrong record.
 
 ## The format
 A message is the bitmap, a varint with the sequence number and a reset flag, a CRC-32 of the schema
@@ -101,8 +107,9 @@ takes about 0.2 µs, and training on a million records about 4 s.
 ## What's proved
 **Reading** (src/proved.stet)
 - However one writer's messages are lost, repeated or reordered, and whenever a reader with the same
-  schema joins, it yields exactly the records that were written, absent values included. It yields a
-  record just when its message is a reset, or directly follows the one that it has just yielded.
+  schema joins, each record that it yields is exactly the one that was written, absent values
+  included. It yields a record just when its message is a reset, even a late or repeated one, or
+  directly follows the one that it has just yielded.
 - That still holds if some of those messages are cut short, or if resets with another fingerprint
   and a bitmap of the same size arrive among them. Each yields nothing and counts as a gap, and such
   a reset fails with `:other_schema`.
@@ -110,8 +117,8 @@ takes about 0.2 µs, and training on a million records about 4 s.
   yields nothing until a reset.
 - Even from damaged bytes, a record has one value for each field, absent or of that field's kind.
 - No bytes can make a reader panic or hang, nor any record a writer, short of running out of memory.
-- The steps that `receive` takes are limited by the sizes of the message and the schema, however long
-  the values have grown. `read` also copies the record.
+- The steps that `receive` takes are limited by the sizes of the message and the schema, however
+  long the values have grown. `read` also copies the record.
 
 **Writing** (src/writer.stet)
 - Resets come first, at each interval and on request, and at no other time.
@@ -120,8 +127,8 @@ takes about 0.2 µs, and training on a million records about 4 s.
 - A record is refused just when it doesn't fit the schema, and then nothing changes.
 
 **Training** (src/proved_costs.stet and predictable.stet)
-- `costs` gives each field's bytes. With the bitmaps, stamps and fingerprints, they add up to exactly
-  what a new writer sends for the sample, at the same interval and with no requested resets.
+- `costs` gives each field's bytes. With the bitmaps, stamps and fingerprints, they add up to
+  exactly what a new writer sends for the sample, at the same interval and with no requested resets.
 - No other rules, for one field or for all, with any default or step, make that writer send fewer
   bytes than those that `train` suggests.
 - A field keeps its rule unless another is cheaper. Otherwise a tie goes to copy, then difference or
@@ -134,9 +141,11 @@ takes about 0.2 µs, and training on a million records about 4 s.
 - Fields that are saved as JSON read back as the same schema, with the same fingerprint.
 
 ### Where the proofs stop
-- Bytes that happen to be a sound next message are read as one, and the reader may then be wrong
-  until a reset. They can come from a flipped bit, a second writer, or a reset whose bitmap is of
-  another size. Two schemas also share a fingerprint about one time in four billion.
+- Bytes that happen to be a sound reset or next message are read as one, and the reader may then be
+  wrong until a real reset. They can come from a flipped bit, a second writer, or a schema whose
+  bitmap is of another size.
+- Two schemas share a fingerprint by chance about one time in four billion. Someone who chooses the
+  values in your sample can make it happen, through a trained default.
 - The proofs about training and schemas cover the calls that return. That those never panic or hang
   is only tested, with samples of up to 500,000 records or 50,001 fields.
 
@@ -146,7 +155,9 @@ takes about 0.2 µs, and training on a million records about 4 s.
   of the format.
 - Which failure is reported for a cut or otherwise damaged message, a bad record or a bad schema,
   and that damage such as bytes left over, a spare bit or invalid text is refused at all.
-- That a restarted or retrained writer never misleads a reader, if its numbers are above the old one's.
-- That a waiting reader doesn't join a stream whose bitmap is of another size.
+- That a restarted or retrained writer never misleads a reader, if its numbers are above the old
+  one's.
+- That a waiting reader doesn't join a stream whose bitmap is of another size, unless that stream's
+  bytes hold the reader's own fingerprint.
 - Which of two equally cheap defaults or steps is suggested, and that the interval is 100 unless you
   give one.

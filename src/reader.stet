@@ -11,8 +11,8 @@ import ./schema { Field, Schema, Value }
 // The receiving end of one stream.
 pub type Reader {
   pub readonly schema: Schema,
-  // The number of the latest record, or none while the reader is waiting for a reset. A jump in it
-  // shows how many records were lost.
+  // The number of the latest record, or none while the reader is waiting for a reset. A jump ahead
+  // shows how many records were lost, and a late or repeated reset takes it back.
   pub readonly sequence: Sequence?,
   values: List<Value>,
 }

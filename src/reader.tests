@@ -51,6 +51,10 @@ test "a reset is accepted whatever its number" {
   expect yielded(stream(), [4, 5, 0, 0, 1]) == [4, 5, 0, 0, 1]
 }
 
+test "a replay from an old reset yields its records again, and costs those up to the next" {
+  expect yielded(stream(), [0, 1, 2, 3, 4, 5, 0, 1, 6, 7, 8]) == [0, 1, 2, 3, 4, 5, 0, 1, 8]
+}
+
 test "the largest sequence number is followed by 0" {
   var reader = Reader.new(events())
   messages = stream(Int.max_value())

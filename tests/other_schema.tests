@@ -1,12 +1,12 @@
-// A reader that hears from a writer with more or fewer fields. The fingerprint follows the bitmap,
-// so if their bitmaps differ in size, the reader looks for it in the wrong place. No proof covers
-// that.
+// A reader that hears from a writer with another schema, where no proof covers that. The
+// fingerprint follows the bitmap, so if their bitmaps differ in size, the reader looks for it in
+// the wrong place. And two schemas can share a fingerprint.
 
 import predictable { Field, Reader, Schema, Sequence, Value, Writer }
 import random
 import ./samples
 
-test "a waiting reader never joins a stream with a longer or shorter bitmap" (
+test "a waiting reader doesn't join an ordinary stream with a longer or shorter bitmap" (
   seed: u64,
   first: Sequence,
 ) {
@@ -23,8 +23,9 @@ test "a waiting reader never joins a stream with a longer or shorter bitmap" (
   expect reader.read(own_writer.write(record)) == record
 }
 
-// This is the case behind the open question in NOTES.md. The bytes are the same, so only a change
-// to the format could let a reader tell the two apart.
+// The rest are the cases behind the open questions in NOTES.md. The bytes are the same, so only a
+// change to the format could let a reader tell the two apart.
+
 test "a wider schema's reset can be the very bytes of a reader's next message" {
   wide = Schema.new(List.filled_by(10, i => Field { name: "{i}", kind: :int }))
   var newcomer = Writer.new(wide, first_sequence: 3)
@@ -34,4 +35,25 @@ test "a wider schema's reset can be the very bytes of a reader's next message" {
   var writer = Writer.new(Schema.new([Field { name: "key", kind: :bytes }]))
   _ = writer.write([:absent])
   expect writer.write([:bytes(concat([wide.fingerprint.be_bytes(), [1, 1]]))]) == reset
+}
+
+test "a narrower schema's message can be the very bytes of a waiting reader's reset" {
+  wide = Schema.new(List.filled_by(10, i => Field { name: "{i}", kind: :int }))
+  var writer = Writer.new(wide, first_sequence: 3)
+  reset =
+    writer.write(List.filled_by(10, i => if i == 0 or i == 9 { Value.int(1) } else { :absent }))
+
+  var other = Writer.new(Schema.new([Field { name: "key", kind: :bytes }]))
+  _ = other.write([:absent])
+  expect other.write([:bytes(concat([wide.fingerprint.be_bytes(), [3, 3]]))]) == reset
+}
+
+test "a sample can be chosen so that retraining changes a default, but not the fingerprint" {
+  // These two words have the same CRC-32.
+  untrained = Schema.new([Field { name: "venue", kind: :text }])
+  before = predictable.train(untrained, [[:text("plumless")]])
+  after = predictable.train(before, [[:text("buckeroo")]])
+
+  var writer = Writer.new(before), newcomer = Writer.new(after)
+  expect newcomer.write([:text("buckeroo")]) == writer.write([:text("plumless")])
 }
