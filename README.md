@@ -117,8 +117,6 @@ takes about 0.2 µs, and training on a million records about 4 s.
   yields nothing until a reset.
 - Even from damaged bytes, a record has one value for each field, absent or of that field's kind.
 - No bytes can make a reader panic or hang, nor any record a writer, short of running out of memory.
-- The steps that `receive` takes are limited by the sizes of the message and the schema, however
-  long the values have grown. `read` also copies the record.
 
 **Writing** (src/writer.stet)
 - Resets come first, at each interval and on request, and at no other time.
@@ -155,6 +153,8 @@ takes about 0.2 µs, and training on a million records about 4 s.
   of the format.
 - Which failure is reported for a cut or otherwise damaged message, a bad record or a bad schema,
   and that damage such as bytes left over, a spare bit or invalid text is refused at all.
+- That `receive` is no slower when earlier messages have built up a long value. `read` is, since it
+  copies the record.
 - That a restarted or retrained writer never misleads a reader, if its numbers are above the old
   one's.
 - That a waiting reader doesn't join a stream whose bitmap is of another size, unless that stream's

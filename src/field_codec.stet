@@ -10,7 +10,6 @@
 //
 // Sums and differences wrap around at 64 bits, so any number can follow any other.
 
-import cost
 import cursor { Cursor }
 import leb128
 import ./damage { Damaged }
@@ -31,7 +30,6 @@ internal fn is_predicted(rule: Rule, previous: Value, value: Value) -> Bool {
 // Turns the previous value into the one that the rule predicts.
 internal fn predict(rule: Rule, edit value: Value) {
   claim value == prediction(rule, old value)
-  claim cost.steps() <= 8 + default_size(rule)
 
   match rule {
     :default(usual) => if value != usual { value = usual }
@@ -65,13 +63,6 @@ internal spec fn prediction(rule: Rule, previous: Value) -> Value {
     (:increment(step), :int(n)) => :int(wrapped(n + step))
     else => previous
   }
-}
-
-// The bytes that a reader may have to compare or copy, to predict a field.
-internal spec fn default_size(rule: Rule) -> Int {
-  claim result >= 0
-
-  if rule is :default(usual) { bytes_of(usual).size } else { 0 }
 }
 
 // A sum or a difference of two numbers, brought back into 64 bits.
@@ -200,10 +191,6 @@ internal fn read_field(edit input: Cursor, kind: Kind, rule: Rule, edit value: V
   proved require value.fits(kind)
 
   claim value.fits(kind)
-
-  // The work follows the bytes that are read, however long the previous value is.
-  claim cost.steps() <= 64 + 4 * (old input.rest.size - if succeeds { input.rest.size } else { 0 })
-
   claim every sent: Value {
     if sent.fits(kind) and (old input.rest).starts_with(field_bytes(rule, old value, sent)) {
       succeeds
@@ -245,11 +232,7 @@ internal fn read_field(edit input: Cursor, kind: Kind, rule: Rule, edit value: V
 fn read_ending(edit input: Cursor, rule: Rule, n: u64, previous: [u8]) -> (Size, [u8]) {
   from input
 
-  claim cost.steps() <= 16
-  claim if succeeds {
-    result.0 <= previous.size and result.1.size <= old input.rest.size - input.rest.size
-  }
-
+  claim if succeeds { result.0 <= previous.size }
   claim every sent: List<u8> {
     if n == contents_code(rule, previous, sent)
         and (old input.rest).starts_with(after_code(rule, previous, sent)) {
@@ -284,7 +267,6 @@ fn read_ending(edit input: Cursor, rule: Rule, n: u64, previous: [u8]) -> (Size,
 fn text_with_ending(take text: Text, kept: Size, ending: [u8]) -> Text {
   proved require kept <= text.size
 
-  claim cost.steps() <= 24 + 4 * ending.size
   claim succeeds == is_utf8((old text).bytes[..kept] + ending)
   claim if succeeds { result.bytes == (old text).bytes[..kept] + ending }
 

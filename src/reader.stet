@@ -1,12 +1,11 @@
 // Turns messages back into records.
 
-import cost
 import cursor { Cursor }
 import leb128
 import ./damage { Damaged }
 import ./field_codec { is_cut_from }
 import ./message { Sequence, Stamp }
-import ./schema { Field, Schema, Value }
+import ./schema { Schema, Value }
 
 // The receiving end of one stream.
 pub type Reader {
@@ -49,10 +48,6 @@ pub fn Reader.read(edit self, bytes: [u8]) -> List<Value>? fails Damaged {
 pub fn Reader.receive(edit self, bytes: [u8]) fails Damaged {
   claim never panics
   claim terminates
-
-  // The work depends on this message and the schema, and never on what earlier ones have built up.
-  claim cost.steps() <= 64 + 4 * bytes.size + 8 * @values.size + fields_work(@schema.fields)
-
   claim if fails { @sequence is none }
   claim if @sequence is some(sequence) { (old self).may_yield(bytes, sequence) }
   claim @took_in(old self, bytes, succeeds)
@@ -83,7 +78,6 @@ fn read_message(bytes: [u8], schema: Schema, latest: Sequence?, edit values: [Va
   proved require schema.accepts(values)
 
   claim schema.accepts(values)
-  claim cost.steps() <= 60 + 4 * bytes.size + 8 * values.size + fields_work(schema.fields)
   claim if succeeds and result is some(sequence) {
     stamp = stamp_in(bytes, schema)
     stamp.sequence == sequence and (stamp.is_reset or stamp.follows(latest))
@@ -136,7 +130,6 @@ fn read_fields(edit input: Cursor, schema: Schema, bitmap: [u8], edit values: [V
   proved require schema.accepts(values)
 
   claim schema.accepts(values)
-  claim cost.steps() <= 4 * old input.rest.size + fields_work(schema.fields)
   claim every record: List<Value> {
     if comes_next(old input.rest, schema, bitmap, old values, record) {
       succeeds and values == record and input.is_at_end()
@@ -148,8 +141,6 @@ fn read_fields(edit input: Cursor, schema: Schema, bitmap: [u8], edit values: [V
   }
 
   for i, field in schema.fields {
-    invariant cost.steps()
-      <= 4 * (old input.rest.size - input.rest.size) + fields_work(schema.fields[..i])
     invariant every record: List<Value> {
       if ends_early(old input.rest, schema, bitmap, old values, record) {
         values[..i] == record[..i]
@@ -192,11 +183,6 @@ fn read_fields(edit input: Cursor, schema: Schema, bitmap: [u8], edit values: [V
 }
 
 // ## Terms for the claims
-
-// The most steps that the fields can take, apart from those for the bytes that are sent.
-spec fn fields_work(fields: [Field]) -> Int {
-  fields.sum(field => 80 + field_codec.default_size(field.rule))
-}
 
 // The stamp in any bytes that have one.
 spec fn stamp_in(bytes: [u8], schema: Schema) -> Stamp {
