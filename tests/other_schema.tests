@@ -23,8 +23,8 @@ test "a waiting reader doesn't join an ordinary stream with a longer or shorter 
   expect reader.read(own_writer.write(record)) == record
 }
 
-// The rest are the cases behind the open questions in NOTES.md. The bytes are the same, so only a
-// change to the format could let a reader tell the two apart.
+// The rest are the cases behind the limits in README.md. The bytes are the same, so only a change
+// to the format could let a reader tell the two apart.
 
 test "a wider schema's reset can be the very bytes of a reader's next message" {
   wide = Schema.new(List.filled_by(10, i => Field { name: "{i}", kind: :int }))

@@ -60,7 +60,7 @@ test "a writer that carries on the numbers never misleads a reader of either sch
   }
 }
 
-// This is the case behind the open question in NOTES.md.
+// This is why README.md asks for a higher `first_sequence` after a restart.
 test "a writer that starts again from 0 can send the very bytes of a reader's next message" {
   (rule, misread) = each((Rule.difference, 1001), (Rule.copy, 6001))
   var newcomer = Writer.new(Schema.new([Field { name: "cents", kind: :int, rule }]))
