@@ -320,3 +320,32 @@ fn read_code(edit input: Cursor) -> u64? {
   if code == 0 { return none }
   u64.of(code - 1) else fail Damaged.number_too_large
 }
+
+// ## Checking
+
+// Moves past a field when the previous value isn't known. It fails if `read_field` would, whatever
+// that value was.
+internal fn skip_field(edit input: Cursor, kind: Kind, rule: Rule) {
+  n = read_code(edit input) else return
+  if kind == :int { return }
+
+  (dropped, ending) = if rule is :ending {
+    (n, input.length_prefixed())
+  } else {
+    (u64(0), read_ending(edit input, rule, n, []).1)
+  }
+
+  if kind == :text and not can_end_text(ending, dropped) { fail Damaged.invalid_text }
+}
+
+// Whether these bytes could replace the last `dropped` bytes of some text. They may start by
+// finishing a character that lost as many bytes, which is three at most.
+fn can_end_text(ending: [u8], dropped: u64) -> Bool {
+  for start in 0..=min(Int(min(dropped, 3)), ending.size) {
+    if start == ending.size or not 0x80 <= ending[start] < 0xc0 {
+      return ending[start..].utf8() is not none
+    }
+  }
+
+  false
+}

@@ -74,7 +74,12 @@ pub fn Reader.record(self) -> [Value]? {
 
 // Turns the previous record into the message's, and returns its number. Returns none if the message
 // depends on one that wasn't read.
-fn read_message(bytes: [u8], schema: Schema, latest: Sequence?, edit values: [Value]) -> Sequence? {
+internal fn read_message(
+  bytes: [u8],
+  schema: Schema,
+  latest: Sequence?,
+  edit values: [Value],
+) -> Sequence? {
   proved require schema.accepts(values)
 
   claim schema.accepts(values)
