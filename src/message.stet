@@ -37,6 +37,22 @@ internal fn next_sequence(sequence: Sequence) -> Sequence {
   if sequence == Int.max_value() { 0 } else { sequence + 1 }
 }
 
+// How many times `next_sequence` has to be applied to get from one number to the other.
+internal fn steps_between(start: Sequence, end: Sequence) -> Sequence {
+  if end >= start { end - start } else { end - start + Int.max_value() + 1 }
+}
+
+// Numbers wrap, so about half of them are ahead of the last, and the rest are passed. Before
+// there's a last, all are ahead.
+internal fn is_ahead(sequence: Sequence, last: Sequence?) -> Bool {
+  if last is some(start) { 1 <= steps_between(start, sequence) < 1 << 62 } else { true }
+}
+
+// The first number after those that are ahead.
+internal fn oldest_passed(last: Sequence) -> Sequence {
+  if last < 1 << 62 { last + (1 << 62) } else { last - (1 << 62) }
+}
+
 internal fn bitmap_size(field_count: Size) -> Size {
   // Every field has a bit, and there's no byte to spare.
   claim field_count <= 8 * result < field_count + 8
