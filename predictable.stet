@@ -3,8 +3,11 @@
 pub module
 
 import ./src/damage
+import ./src/inspection
 import ./src/message
 import ./src/reader
+import ./src/receiver
+import ./src/returned
 import ./src/schema
 import ./src/trainer
 import ./src/writer
@@ -23,6 +26,11 @@ pub type ResetInterval = message.ResetInterval
 
 pub type Reader = reader.Reader
 pub type Damaged = damage.Damaged
+
+pub type Receiver = receiver.Receiver
+pub type Window = returned.Window
+pub type Numbered = inspection.Numbered
+pub type BadSequence = receiver.BadSequence
 
 pub type BadSample = trainer.BadSample
 

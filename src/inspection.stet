@@ -18,8 +18,11 @@ internal fn check(bytes: [u8], schema: Schema, last: Numbered?) -> Stamp fails D
     var input = cursor.new(bytes)
     bitmap = input.bytes(message.bitmap_size(schema.fields.size))
     stamp = Stamp.of(input.varint())
-    if stamp.is_reset or stamp.follows(last?.sequence) {
-      _ = decode(bytes, stamp, schema, last)
+    if stamp.is_reset {
+      // Leaving out `last` saves a copy of its record, which may be far longer than the message.
+      _ = decode(bytes, schema, none)
+    } else if stamp.follows(last?.sequence) {
+      _ = decode(bytes, schema, last)
     } else {
       if message.has_spare_bits(bitmap, schema.fields.size) { fail Damaged.unknown_field }
       skip_fields(edit input, schema, bitmap)
@@ -32,16 +35,16 @@ internal fn check(bytes: [u8], schema: Schema, last: Numbered?) -> Stamp fails D
   }
 }
 
-// Returns the record in a message with that stamp, which is a reset or directly follows `last`.
-internal fn decode(bytes: [u8], stamp: Stamp, schema: Schema, last: Numbered?) -> Numbered {
-  var record = if last is some(previous) and not stamp.is_reset {
+// Returns the record in a message, if that's a reset or directly follows `last`.
+internal fn decode(bytes: [u8], schema: Schema, last: Numbered?) -> Numbered? {
+  var record = if last is some(previous) {
     copy previous.record
   } else {
     List.filled(schema.fields.size, Value.absent)
   }
 
-  _ = reader.read_message(bytes, schema, last?.sequence, edit record)
-  Numbered { sequence: stamp.sequence, record }
+  sequence = try reader.read_message(bytes, schema, last?.sequence, edit record)
+  Numbered { sequence, record }
 }
 
 fn skip_fields(edit input: Cursor, schema: Schema, bitmap: [u8]) {

@@ -1,0 +1,150 @@
+// A receiver, through the package's public names, in cases that are worked by hand. A message or a
+// record is named by its number.
+
+import predictable { Field, Numbered, Receiver, Schema, Sequence, Value, Writer }
+
+const largest = Int.max_value()
+
+fn counter(name: Str = "id") -> Schema {
+  Schema.new([Field { name, kind: :int, rule: :increment(1) }])
+}
+
+// Messages 0 to 12, of which 0, 5 and 10 are resets. Record n holds `base + n`.
+fn stream(base: Int = 1000) -> List<List<u8>> {
+  var writer = Writer.new(counter(), reset_every: 5)
+  List.filled_by(13, n => writer.write([:int(base + n)]))
+}
+
+fn sent(n: Sequence) -> List<u8> { stream()[n] }
+
+fn holding(sequence: Sequence, n: Int) -> Numbered { Numbered { sequence, record: [:int(n)] } }
+
+fn records(numbers: [Sequence]) -> List<Numbered> { numbers.map(n => holding(n, 1000 + n)) }
+
+fn reset_at(sequence: Sequence, n: Int, schema: Schema) -> List<u8> {
+  var writer = Writer.new(schema, first_sequence: sequence)
+  writer.write([:int(n)])
+}
+
+fn expect_nothing(edit receiver: Receiver, numbers: [Sequence]) {
+  for n in numbers { expect receiver.receive(sent(n)) == [] }
+}
+
+fn expect_themselves(edit receiver: Receiver, numbers: [Sequence]) {
+  for n in numbers { expect receiver.receive(sent(n)) == records([n]) }
+}
+
+test "repeats and a swap" {
+  var receiver = Receiver.new(counter(), 3)
+  expect_themselves(edit receiver, [0])
+  expect_nothing(edit receiver, [0])
+  expect_themselves(edit receiver, [1])
+  expect_nothing(edit receiver, [3, 1, 4, 3])
+  expect receiver.receive(sent(2)) == [holding(2, 1002), holding(3, 1003), holding(4, 1004)]
+  expect_nothing(edit receiver, [2])
+}
+
+test "joining late" {
+  var receiver = Receiver.new(counter(), 3)
+  expect_nothing(edit receiver, [4, 6])
+  expect receiver.receive(sent(5)) == records([5, 6])
+  expect_nothing(edit receiver, [4])
+  expect_themselves(edit receiver, [7])
+}
+
+test "a loss" {
+  var receiver = Receiver.new(counter(), 3)
+  expect_themselves(edit receiver, [0, 1])
+  expect_nothing(edit receiver, [3, 4, 5])
+  expect receiver.receive(sent(6)) == records([5, 6])
+  expect_nothing(edit receiver, [3])
+  expect receiver.receive(sent(2)) fails :too_old
+  expect_themselves(edit receiver, [7])
+}
+
+test "a full window with no reset, and then a resend" {
+  var receiver = Receiver.new(counter(), 2)
+  expect_themselves(edit receiver, [0])
+  expect_nothing(edit receiver, [2, 3, 4])
+  expect_themselves(edit receiver, [1])
+  expect receiver.receive(sent(2)) == records([2, 3, 4])
+}
+
+test "damage" {
+  var receiver = Receiver.new(counter(), 3)
+  expect_themselves(edit receiver, [0])
+  expect receiver.receive(sent(5)[..sent(5).size - 1]) fails :truncated
+  expect_nothing(edit receiver, [2])
+  expect receiver.receive(sent(1) + [0]) fails :trailing_bytes
+  expect receiver.receive(reset_at(1, 1001, counter("other"))) fails :other_schema
+  expect receiver.receive(sent(1)) == records([1, 2])
+}
+
+test "a restart from 0 is a clash, and so is all that follows" {
+  var receiver = Receiver.new(counter(), 3)
+  second = stream(5000)
+  expect_themselves(edit receiver, [0, 1, 2])
+  expect receiver.receive(second[0]) fails :clash
+  for bytes in [sent(3), second[3], second[5], List<u8>()] {
+    expect receiver.receive(bytes) fails :clash
+  }
+}
+
+test "a restart from 0 is too old once the window has moved on" {
+  var receiver = Receiver.new(counter(), 3)
+  expect_themselves(edit receiver, [0, 1, 2, 3, 4])
+  expect receiver.receive(stream(5000)[0]) fails :too_old
+  expect receiver.receive(sent(5)) == [holding(5, 1005)]
+}
+
+test "wrapping, and a writer that takes over" {
+  var writer = Writer.new(counter(), 5, largest - 1), receiver = Receiver.new(counter(), 3)
+  messages = List.filled_by(4, n => writer.write([:int(1000 + n)]))
+  expect receiver.receive(messages[0]) == [holding(largest - 1, 1000)]
+  expect receiver.receive(messages[2]) == [] and receiver.receive(messages[3]) == []
+  expect receiver.receive(messages[1])
+    == [holding(largest, 1001), holding(0, 1002), holding(1, 1003)]
+  expect receiver.receive(reset_at(1_000_000_000_000, 7, counter())) == []
+}
+
+test "other bytes for a held number are a clash, but not for one that was skipped" {
+  var receiver = Receiver.new(counter(), 3)
+  expect_themselves(edit receiver, [5])
+  expect receiver.receive(reset_at(4, 7, counter())) == []
+  expect_nothing(edit receiver, [4, 7])
+  expect receiver.receive(reset_at(7, 7, counter())) fails :clash
+}
+
+test "a repeat doesn't save the message that has been held longest" {
+  var receiver = Receiver.new(counter(), 2)
+  expect_themselves(edit receiver, [0])
+  expect_nothing(edit receiver, [3, 2, 3, 4])
+  expect receiver.receive(sent(1)) == records([1, 2])
+}
+
+// This is the case behind the open question in NOTES.md.
+test "a late joiner can drop a message that overtook its first reset" {
+  var receiver = Receiver.new(counter(), 2)
+  expect_nothing(edit receiver, [6, 3, 4])
+  expect_themselves(edit receiver, [5])
+}
+
+test "damage that's only seen in its turn costs nothing but that copy" {
+  schema = Schema.new([
+    Field { name: "id", kind: :int, rule: :increment(1) },
+    Field { name: "path", kind: :text, rule: :ending },
+  ])
+
+  written = List.filled_by(4, n => Numbered { sequence: n, record: [:int(n), :text("/{n}")] })
+  var writer = Writer.new(schema), receiver = Receiver.new(schema, 3)
+  messages = written.map(numbered => writer.write(numbered.record))
+  drops_nine: List<u8> = [2, 4, 10, 0]  // This is numbered 2.
+
+  expect receiver.receive(messages[0]) == written[..1]
+  expect receiver.receive(drops_nine) == [] and receiver.receive(messages[3]) == []
+  expect receiver.receive(messages[1]) == written[1..2]
+
+  // Now that it's in its turn, it fails, though its first field had already been read.
+  expect receiver.receive(drops_nine) fails :ending_too_long
+  expect receiver.receive(messages[2]) == written[2..]
+}
