@@ -3,6 +3,7 @@
 pub module
 
 import ./src/damage
+import ./src/held
 import ./src/inspection
 import ./src/message
 import ./src/reader
@@ -30,6 +31,7 @@ pub type Damaged = damage.Damaged
 pub type Receiver = receiver.Receiver
 pub type Window = returned.Window
 pub type Numbered = inspection.Numbered
+pub type Run = held.Run
 pub type BadSequence = receiver.BadSequence
 
 pub type BadSample = trainer.BadSample

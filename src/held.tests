@@ -38,3 +38,19 @@ test "just the numbers from 1 to 2^62 - 1 steps after the last stay held" {
   high.drop_passed(half + 7)
   expect high.messages.keys() == [0, 6, half + 8, largest]
 }
+
+test "gaps open and close as messages come and go" {
+  var held = holding([4, 2, 3, 7])
+  expect held.gaps_after(0) == [Run { first: 1, count: 1 }, Run { first: 5, count: 2 }]
+  _ = held.remove(7)
+  _ = held.remove(3)
+  expect held.gaps_after(0) == [Run { first: 1, count: 1 }, Run { first: 3, count: 1 }]
+  held.drop_passed(4)
+  expect held.gaps_after(4) == [] and held.edges.is_empty()
+}
+
+test "a gap or a stretch of messages can span the wrap" {
+  expect holding([2]).gaps_after(largest - 2) == [Run { first: largest - 1, count: 4 }]
+  expect holding([largest, 0, 3]).gaps_after(largest - 2)
+    == [Run { first: largest - 1, count: 1 }, Run { first: 1, count: 2 }]
+}

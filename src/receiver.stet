@@ -1,7 +1,7 @@
 // Puts a stream back in order, when its messages are repeated, swapped or resent.
 
 import ./damage { Damaged }
-import ./held { Held }
+import ./held { Held, Run }
 import ./inspection { Numbered }
 import ./message { Sequence, Stamp }
 import ./returned { Returned, Window }
@@ -73,6 +73,20 @@ pub fn Receiver.receive(edit self, bytes: [u8]) -> List<Numbered> fails Damaged 
   }
 
   []
+}
+
+// Stops waiting for what's missing, as on a timer or at a stream's end. It goes on from each held
+// reset in turn, and returns those records. Messages that are still ahead stay held.
+pub fn Receiver.give_up(edit self) -> List<Numbered> {
+  var released = List<Numbered>()
+  while @nearest_reset() is some(reset) { released += @release_from(reset) }
+  released
+}
+
+// Returns the numbers between the last record and the furthest held message that aren't held, in
+// order, so that they can be resent.
+pub fn Receiver.missing(self) -> List<Run> {
+  if @last is some(last) { @held.gaps_after(last.sequence) } else { [] }
 }
 
 // The first reset is released at once, so none is held before there's a last record.

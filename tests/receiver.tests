@@ -34,19 +34,26 @@ fn expect_themselves(edit receiver: Receiver, numbers: [Sequence]) {
   for n in numbers { expect receiver.receive(sent(n)) == records([n]) }
 }
 
+fn missing(receiver: Receiver) -> List<(Int, Int)> {
+  receiver.missing().map(run => (Int(run.first), run.count))
+}
+
 test "repeats and a swap" {
   var receiver = Receiver.new(counter(), 3)
   expect_themselves(edit receiver, [0])
   expect_nothing(edit receiver, [0])
   expect_themselves(edit receiver, [1])
   expect_nothing(edit receiver, [3, 1, 4, 3])
+  expect missing(receiver) == [(2, 1)]
   expect receiver.receive(sent(2)) == [holding(2, 1002), holding(3, 1003), holding(4, 1004)]
+  expect missing(receiver) == []
   expect_nothing(edit receiver, [2])
 }
 
 test "joining late" {
   var receiver = Receiver.new(counter(), 3)
   expect_nothing(edit receiver, [4, 6])
+  expect missing(receiver) == []
   expect receiver.receive(sent(5)) == records([5, 6])
   expect_nothing(edit receiver, [4])
   expect_themselves(edit receiver, [7])
@@ -57,6 +64,7 @@ test "a loss" {
   expect_themselves(edit receiver, [0, 1])
   expect_nothing(edit receiver, [3, 4, 5])
   expect receiver.receive(sent(6)) == records([5, 6])
+  expect missing(receiver) == []
   expect_nothing(edit receiver, [3])
   expect receiver.receive(sent(2)) fails :too_old
   expect_themselves(edit receiver, [7])
@@ -66,17 +74,32 @@ test "a full window with no reset, and then a resend" {
   var receiver = Receiver.new(counter(), 2)
   expect_themselves(edit receiver, [0])
   expect_nothing(edit receiver, [2, 3, 4])
+  expect missing(receiver) == [(1, 2)]
   expect_themselves(edit receiver, [1])
+  expect missing(receiver) == [(2, 1)]
   expect receiver.receive(sent(2)) == records([2, 3, 4])
+}
+
+test "giving up" {
+  var receiver = Receiver.new(counter(), 10)
+  expect_themselves(edit receiver, [0])
+  expect_nothing(edit receiver, [2, 5, 6, 8, 10, 12])
+  expect missing(receiver) == [(1, 1), (3, 2), (7, 1), (9, 1), (11, 1)]
+  expect receiver.give_up() == records([5, 6, 10])
+  expect missing(receiver) == [(11, 1)]
+  expect receiver.give_up() == []
+  expect receiver.receive(sent(11)) == records([11, 12])
 }
 
 test "damage" {
   var receiver = Receiver.new(counter(), 3)
   expect_themselves(edit receiver, [0])
   expect receiver.receive(sent(5)[..sent(5).size - 1]) fails :truncated
+  expect missing(receiver) == []
   expect_nothing(edit receiver, [2])
   expect receiver.receive(sent(1) + [0]) fails :trailing_bytes
   expect receiver.receive(reset_at(1, 1001, counter("other"))) fails :other_schema
+  expect missing(receiver) == [(1, 1)]
   expect receiver.receive(sent(1)) == records([1, 2])
 }
 
@@ -88,6 +111,8 @@ test "a restart from 0 is a clash, and so is all that follows" {
   for bytes in [sent(3), second[3], second[5], List<u8>()] {
     expect receiver.receive(bytes) fails :clash
   }
+
+  expect receiver.give_up() == [] and missing(receiver) == []
 }
 
 test "a restart from 0 is too old once the window has moved on" {
@@ -102,17 +127,21 @@ test "wrapping, and a writer that takes over" {
   messages = List.filled_by(4, n => writer.write([:int(1000 + n)]))
   expect receiver.receive(messages[0]) == [holding(largest - 1, 1000)]
   expect receiver.receive(messages[2]) == [] and receiver.receive(messages[3]) == []
+  expect missing(receiver) == [(largest, 1)]
   expect receiver.receive(messages[1])
     == [holding(largest, 1001), holding(0, 1002), holding(1, 1003)]
   expect receiver.receive(reset_at(1_000_000_000_000, 7, counter())) == []
+  expect missing(receiver) == [(2, 999_999_999_998)]
+  expect receiver.give_up() == [holding(1_000_000_000_000, 7)]
 }
 
 test "other bytes for a held number are a clash, but not for one that was skipped" {
   var receiver = Receiver.new(counter(), 3)
   expect_themselves(edit receiver, [5])
   expect receiver.receive(reset_at(4, 7, counter())) == []
-  expect_nothing(edit receiver, [4, 7])
+  expect_nothing(edit receiver, [4, 7, 10])
   expect receiver.receive(reset_at(7, 7, counter())) fails :clash
+  expect receiver.give_up() == [] and missing(receiver) == []
 }
 
 test "a repeat doesn't save the message that has been held longest" {
@@ -143,6 +172,7 @@ test "damage that's only seen in its turn costs nothing but that copy" {
   expect receiver.receive(messages[0]) == written[..1]
   expect receiver.receive(drops_nine) == [] and receiver.receive(messages[3]) == []
   expect receiver.receive(messages[1]) == written[1..2]
+  expect missing(receiver) == [(2, 1)]
 
   // Now that it's in its turn, it fails, though its first field had already been read.
   expect receiver.receive(drops_nine) fails :ending_too_long
