@@ -1,0 +1,116 @@
+// What has to hold of a receiver over a whole stream, stated without its rules.
+
+import predictable { Numbered, Receiver, Schema, Sequence, Writer }
+import random { Rng }
+import ./samples
+
+type FieldCount = Int where 0 <= it <= 18
+type Interval = Int where 1 <= it <= 9
+type SmallWindow = Int where 1 <= it <= 6
+
+// What happens next. A message is picked by how far it is from the one that's due.
+type Step = deliver(i8) | cut(i8, u8) | lose | give_up
+
+data Stream { schema: Schema, messages: List<List<u8>>, records: List<Numbered> }
+
+// The numbers wrap at the fourth message.
+fn stream(edit rng: Rng, width: FieldCount, interval: Interval, count: Size) -> Stream {
+  schema = samples.schema(edit rng, width)
+  var writer = Writer.new(schema, interval, first_sequence: Int.max_value() - 2)
+  var messages = List<List<u8>>(), records = List<Numbered>()
+  for record in samples.records(edit rng, schema, count) {
+    records.push(Numbered { sequence: writer.next_sequence, record })
+    messages.push(writer.write(record))
+  }
+
+  Stream { schema, messages, records }
+}
+
+test "records are exact and in order, and only a reset follows a gap" (
+  seed: u64,
+  width: FieldCount,
+  interval: Interval,
+  window: SmallWindow,
+  steps: List<Step>,
+) {
+  var rng = random.new(seed)
+  Stream { schema, messages, records } = stream(edit rng, width, interval, steps.size)
+  var receiver = Receiver.new(schema, window), returned = List<Numbered>()
+  for due, step in steps {
+    match step {
+      :deliver(offset) => {
+        bytes = messages[(due + offset % 8).floor_mod(steps.size)]
+        returned += receiver.receive(bytes) catch :too_old { [] }
+      }
+      :cut(offset, size) => {
+        bytes = messages[(due + offset % 8).floor_mod(steps.size)]
+        expect receiver.receive(bytes[..Int(size) % bytes.size]) fails :truncated
+      }
+      :lose => {}
+      :give_up => returned += receiver.give_up()
+    }
+  }
+
+  var next = 0
+  for numbered in returned + receiver.give_up() {
+    n = records.find(numbered) else panic("record {numbered.sequence} wasn't written")
+    expect n == next or (n > next and n % interval == 0)
+    next = n + 1
+  }
+}
+
+// Every order of the first `count` numbers in which none is overtaken by more than `window`.
+fn orders(count: Size, window: SmallWindow) -> List<List<Int>> {
+  if count == 0 { return [[]] }
+
+  // Number 0 is overtaken by all that come before it, and overtakes none.
+  var found = List<List<Int>>()
+  for order in orders(count - 1, window) {
+    later = order.map(n => n + 1)
+    for at in 0..=min(window, later.size) { found.push(later[..at] + [0] + later[at..]) }
+  }
+
+  found
+}
+
+test "every order that the window allows gives every record from the first reset to arrive" {
+  (window, interval, has_second_line) = (each(1, 2, 3), each(1, 2, 3, 9), each(false, true))
+  var rng = random.new(1)
+  Stream { schema, messages, records } = stream(edit rng, 3, interval, 7)
+  for order in orders(7, window) {
+    first_reset = order.first_where(n => n % interval == 0) else panic("message 0 is a reset")
+    var receiver = Receiver.new(schema, window), returned = List<Numbered>()
+    for at, n in order {
+      returned += receiver.receive(messages[n]) catch :too_old {
+        expect n < first_reset
+        []
+      }
+
+      if has_second_line {
+        expect (receiver.receive(messages[order[at / 2]]) catch :too_old { [] }) == []
+      }
+    }
+
+    expect returned == records[first_reset..] and receiver.missing() == []
+  }
+}
+
+test "messages with any bytes changed never crash a receiver" (
+  seed: u64,
+  width: FieldCount,
+  window: SmallWindow,
+  changes: List<(u8, u8, List<u8>)>,
+) {
+  var rng = random.new(seed)
+  Stream { schema, messages, .. } = stream(edit rng, width, 3, 12)
+  var receiver = Receiver.new(schema, window)
+  for (pick, place, noise) in changes {
+    bytes = messages[Int(pick) % messages.size]
+    at = Int(place) % bytes.size
+    changed = concat([bytes[..at], noise, bytes[min(at + noise.size, bytes.size)..]])
+    _ = receiver.receive(changed) catch _ {}
+    expect receiver.missing().size <= window
+  }
+
+  _ = receiver.give_up()
+}
