@@ -326,26 +326,115 @@ fn read_code(edit input: Cursor) -> u64? {
 // Moves past a field when the previous value isn't known. It fails if `read_field` would, whatever
 // that value was.
 internal fn skip_field(edit input: Cursor, kind: Kind, rule: Rule) {
+  claim every previous: Value, sent: Value {
+    if previous.fits(kind)
+        and sent.fits(kind)
+        and (old input.rest).starts_with(field_bytes(rule, previous, sent)) {
+      succeeds and old input.rest == field_bytes(rule, previous, sent) + input.rest
+    }
+  } by {
+    if previous is :absent | :text(_) and sent is :text(_) {
+      real_ending_can_end_text(bytes_of(previous), bytes_of(sent))
+    }
+  }
+
+  claim every previous: Value, sent: Value {
+    if sent.fits(kind) and is_cut_from(old input.rest, field_bytes(rule, previous, sent)) { fails }
+  }
+
   n = read_code(edit input) else return
   if kind == :int { return }
 
-  (dropped, ending) = if rule is :ending {
-    (n, input.length_prefixed())
-  } else {
-    (u64(0), read_ending(edit input, rule, n, []).1)
+  ending = skip_ending(edit input, rule, n)
+  dropped = if rule is :ending { n } else { 0 }
+  if kind == :text and not can_end_text(ending, dropped) { fail Damaged.invalid_text }
+}
+
+// Returns the new bytes that follow the code for n.
+fn skip_ending(edit input: Cursor, rule: Rule, n: u64) -> [u8] {
+  from input
+
+  claim every previous: List<u8>, sent: List<u8> {
+    if n == contents_code(rule, previous, sent)
+        and (old input.rest).starts_with(after_code(rule, previous, sent)) {
+      succeeds
+        and result == sent[(if rule is :ending { shared_size(previous, sent) } else { 0 })..]
+        and old input.rest == after_code(rule, previous, sent) + input.rest
+    }
   }
 
-  if kind == :text and not can_end_text(ending, dropped) { fail Damaged.invalid_text }
+  claim every previous: List<u8>, sent: List<u8> {
+    if n == contents_code(rule, previous, sent)
+        and is_cut_from(old input.rest, after_code(rule, previous, sent)) {
+      fails
+    }
+  } by {
+    spec size = sent.size - shared_size(previous, sent)
+    if is_cut_from(old input.rest, leb128.encoding(size)) {
+      cut_number_has_no_end(old input.rest, size)
+    }
+  }
+
+  if rule is :ending { return input.length_prefixed() }
+  if n > u64(input.remaining()) { fail Damaged.truncated }
+  input.bytes(Int(n))
 }
 
 // Whether these bytes could replace the last `dropped` bytes of some text. They may start by
 // finishing a character that lost as many bytes, which is three at most.
 fn can_end_text(ending: [u8], dropped: u64) -> Bool {
+  claim result == ends_text(ending, dropped)
+
   for start in 0..=min(Int(min(dropped, 3)), ending.size) {
+    invariant every i in 0..start { not ending.is_boundary(i) }
+
     if start == ending.size or not 0x80 <= ending[start] < 0xc0 {
       return ending[start..].utf8() is not none
     }
   }
 
   false
+}
+
+spec fn ends_text(ending: [u8], dropped: Int) -> Bool {
+  any start in 0..=min(min(dropped, 3), ending.size) {
+    is_utf8(ending[start..]) and every i in 0..start { not ending.is_boundary(i) }
+  }
+}
+
+proof fn real_ending_can_end_text(previous: [u8], text: [u8]) {
+  require is_utf8(previous), is_utf8(text)
+
+  spec kept = shared_size(previous, text)
+  claim ends_text(text[kept..], previous.size - kept)
+
+  start = to_boundary(text, kept)
+  split_character_ends_in_both(previous, text, kept)
+  utf8_part(text, kept + start, text.size)
+  prove is_utf8(text[kept..][start..])
+}
+
+// How many bytes are left of a character that's cut at this place.
+spec fn to_boundary(text: [u8], at: Int) -> Int {
+  if text.is_boundary(at) { return 0 }
+  if text.is_boundary(at + 1) { 1 } else if text.is_boundary(at + 2) { 2 } else { 3 }
+}
+
+// A character's first byte gives its size, so if two texts part inside one, it's as long in both.
+proof fn split_character_ends_in_both(previous: [u8], text: [u8], kept: Int) {
+  require is_utf8(previous), is_utf8(text)
+  require 0 <= kept <= min(previous.size, text.size), previous[..kept] == text[..kept]
+
+  spec end = kept + to_boundary(text, kept)
+  claim text.is_boundary(end) and end <= previous.size
+
+  if text.size > 0 { utf8_rest(text) }
+  if kept > 0 {
+    utf8_rest(previous)
+    width = utf8_width(text[0])
+    if width < text.size { utf8_rest(text[width..]) }
+    if width <= kept {
+      split_character_ends_in_both(previous[width..], text[width..], kept - width)
+    }
+  }
 }

@@ -190,7 +190,7 @@ fn read_fields(edit input: Cursor, schema: Schema, bitmap: [u8], edit values: [V
 // ## Terms for the claims
 
 // The stamp in any bytes that have one.
-spec fn stamp_in(bytes: [u8], schema: Schema) -> Stamp {
+internal spec fn stamp_in(bytes: [u8], schema: Schema) -> Stamp {
   Stamp.of(leb128.first(bytes[min(message.bitmap_size(schema.fields.size), bytes.size)..]))
 }
 
@@ -216,7 +216,7 @@ spec fn Reader.took_in(self, before: Reader, bytes: [u8], has_succeeded: Bool) -
 }
 
 // Whether the bitmap and the rest of a message are those for `record`.
-spec fn comes_next(
+internal spec fn comes_next(
   rest: [u8],
   schema: Schema,
   bitmap: [u8],
@@ -230,7 +230,7 @@ spec fn comes_next(
 }
 
 // The same, but the rest is cut short.
-spec fn ends_early(
+internal spec fn ends_early(
   rest: [u8],
   schema: Schema,
   bitmap: [u8],
@@ -268,7 +268,7 @@ internal spec fn Reader.is_cut_message(
 
 // Whether the bytes are a reset with another fingerprint. Its bitmap has to be as long as this
 // schema's, since that's how a reader finds the stamp.
-spec fn is_foreign_reset(bytes: [u8], schema: Schema) -> Bool {
+internal spec fn is_foreign_reset(bytes: [u8], schema: Schema) -> Bool {
   any other: Schema, stamp: Stamp, previous: List<Value>, record: List<Value> {
     other.fingerprint != schema.fingerprint
       and message.bitmap_size(other.fields.size) == message.bitmap_size(schema.fields.size)
@@ -278,7 +278,7 @@ spec fn is_foreign_reset(bytes: [u8], schema: Schema) -> Bool {
 }
 
 // If a cut leaves a whole header, that's the message's own, and it's the fields that end early.
-proof fn header_survives_cut(
+internal proof fn header_survives_cut(
   bytes: [u8],
   whole: [u8],
   schema: Schema,

@@ -16,6 +16,7 @@ pub type Receiver {
   returned: Returned,
   has_clashed: Bool,
 }
+  claim inspection.fits(@last, @schema)
 
 // Why a receiver refuses a message that isn't damaged.
 pub type BadSequence =
