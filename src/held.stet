@@ -16,10 +16,18 @@ internal type Held {
   // the gaps takes time for each gap, and not for each message.
   edges: SortedMap<Sequence, ()>,
 }
+  claim @messages.is_valid() and @resets.is_valid() and @by_arrival.is_valid() and @edges.is_valid()
+  claim every entry in @resets.entries() { @messages.has(entry.key) }
+  claim every entry in @messages.entries() { @by_arrival.get(entry.value.arrival) == entry.key }
+  claim every entry in @by_arrival.entries() {
+    entry.key < @next_arrival and @messages.get(entry.value)?.arrival == entry.key
+  }
 
 data Waiting { bytes: List<u8>, arrival: Int }
 
 internal fn Held.new() -> Held {
+  claim result.count() == 0 and every sequence: Sequence { result.get(sequence) is none }
+
   Held {
     messages: SortedMap.new(),
     resets: SortedMap.new(),
@@ -33,17 +41,28 @@ internal fn Held.count(self) -> Size { @messages.size }
 
 internal fn Held.get(self, sequence: Sequence) -> [u8]? { (try @messages.get(sequence)).bytes }
 
-// Holds a message whose number isn't held yet.
 internal fn Held.add(edit self, stamp: Stamp, take bytes: List<u8>) {
-  _ = @messages.put(stamp.sequence, Waiting { bytes, arrival: @next_arrival })
-  _ = @by_arrival.put(@next_arrival, stamp.sequence)
-  @next_arrival += 1
-  if stamp.is_reset { _ = @resets.put(stamp.sequence, ()) }
+  proved require @get(stamp.sequence) is none
+
+  claim @count() == (old self).count() + 1
+  claim @get(stamp.sequence) is some(kept) and kept == old bytes
+  claim every other: Sequence {
+    other == stamp.sequence or @get(other) == (old self).get(other)
+  }
+
+  put(edit @messages, stamp.sequence, Waiting { bytes, arrival: @next_arrival })
+  put(edit @by_arrival, @next_arrival, stamp.sequence)
+  @next_arrival = @next_arrival.checked_add(1) else out_of_room()
+  if stamp.is_reset { put(edit @resets, stamp.sequence, ()) }
   flip_edges(edit @edges, stamp.sequence)
 }
 
 // Returns the message with that number, if it was held.
 internal fn Held.remove(edit self, sequence: Sequence) -> List<u8>? {
+  claim result == (old self).get(sequence) and @get(sequence) is none
+  claim @count() == (old self).count() - if result is none { 0 } else { 1 }
+  claim every other: Sequence { other == sequence or @get(other) == (old self).get(other) }
+
   Waiting { bytes, arrival } = try @messages.remove(sequence)
   _ = @by_arrival.remove(arrival)
   _ = @resets.remove(sequence)
@@ -52,17 +71,38 @@ internal fn Held.remove(edit self, sequence: Sequence) -> List<u8>? {
 }
 
 internal fn Held.drop_longest_held(edit self) {
+  claim @count() == max((old self).count() - 1, 0)
+  claim every sequence: Sequence {
+    @get(sequence) is none or @get(sequence) == (old self).get(sequence)
+  }
+
   if @by_arrival.first() is some(entry) { _ = @remove(entry.value) }
 }
 
 internal fn Held.drop_passed(edit self, last: Sequence) {
+  claim @count() <= (old self).count()
+  claim every sequence: Sequence {
+    @get(sequence) == if message.is_ahead(sequence, last) { (old self).get(sequence) } else { none }
+  }
+
   while nearest(@messages, message.oldest_passed(last)) is some(sequence)
       and not message.is_ahead(sequence, last) {
+    decreases @count()
+    invariant @count() <= (old self).count()
+    invariant every other: Sequence {
+      @get(other) == (old self).get(other)
+        or (@get(other) is none and not message.is_ahead(other, last))
+    }
+
     _ = @remove(sequence)
   }
 }
 
-internal fn Held.nearest_reset(self, last: Sequence) -> Sequence? { nearest(@resets, last) }
+internal fn Held.nearest_reset(self, last: Sequence) -> Sequence? {
+  claim if result is some(sequence) { @get(sequence) is not none }
+
+  nearest(@resets, last)
+}
 
 // The runs that aren't held, from just after `last` up to the furthest that is. Neither `last` nor
 // the number after it may be held.
@@ -84,13 +124,44 @@ internal fn Held.gaps_after(self, last: Sequence) -> List<Run> {
 
 // Adding or removing a message makes an edge on each side of it, or removes the one that was there.
 fn flip_edges(edit edges: SortedMap<Sequence, ()>, sequence: Sequence) {
+  claim if (old edges).is_valid() { edges.is_valid() }
+
   for edge in [sequence, message.next_sequence(sequence)] {
-    if edges.remove(edge) is none { _ = edges.put(edge, ()) }
+    if edges.remove(edge) is none { put(edit edges, edge, ()) }
   }
 }
 
 // The key that's the fewest steps from `start`.
 fn nearest<V>(map: SortedMap<Sequence, V>, start: Sequence) -> Sequence? {
+  proved require map.is_valid()
+
+  claim if result is some(found) { map.has(found) }
+  claim every key: Sequence {
+    if map.has(key) {
+      result is some(found)
+        and message.steps_between(start, found) <= message.steps_between(start, key)
+    }
+  }
+
   var later = map.iter().at_least(start)
   (later.next() else map.first())?.key
+}
+
+// A SortedMap would panic at this size anyway. Testing it here gives that panic a name, so that the
+// receiver can claim to have no other.
+fn put<K: Key + Ordered, V>(edit map: SortedMap<K, V>, take key: K, take value: V) {
+  if map.size >= Size.max_items() { out_of_room() }
+  put_with_room(edit map, key, value)
+}
+
+fn put_with_room<K: Key + Ordered, V>(edit map: SortedMap<K, V>, take key: K, take value: V) {
+  require map.size < Size.max_items()
+
+  claim never panics
+
+  _ = map.put(key, value)
+}
+
+internal fn out_of_room() -> never {
+  panic("a receiver can't index 2^48 numbers at once, or take 2^63 messages in all")
 }

@@ -39,6 +39,8 @@ internal fn next_sequence(sequence: Sequence) -> Sequence {
 
 // How many times `next_sequence` has to be applied to get from one number to the other.
 internal fn steps_between(start: Sequence, end: Sequence) -> Sequence {
+  claim (start + result) % (1 << 63) == end
+
   if end >= start { end - start } else { end - start + Int.max_value() + 1 }
 }
 

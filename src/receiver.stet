@@ -47,6 +47,9 @@ pub fn Receiver.new(take schema: Schema, window: Window) -> Receiver {
 // Takes one whole message, and returns the records that it releases, in order. A failure changes
 // nothing, unless it's a clash.
 pub fn Receiver.receive(edit self, bytes: [u8]) -> List<Numbered> fails Damaged | BadSequence {
+  claim never panics except [held.out_of_room]
+  claim terminates
+
   if @has_clashed { fail BadSequence.clash }
 
   stamp = inspection.check(bytes, @schema, @last)
@@ -79,14 +82,25 @@ pub fn Receiver.receive(edit self, bytes: [u8]) -> List<Numbered> fails Damaged 
 // Stops waiting for what's missing, as on a timer or at a stream's end. It goes on from each held
 // reset in turn, and returns those records. Messages that are still ahead stay held.
 pub fn Receiver.give_up(edit self) -> List<Numbered> {
+  claim never panics except [held.out_of_room]
+  claim terminates
+
   var released = List<Numbered>()
-  while @nearest_reset() is some(reset) { released += @release_from(reset) }
+  while @nearest_reset() is some(reset) {
+    decreases @held.count()
+
+    released += @release_from(reset)
+  }
+
   released
 }
 
 // Returns the numbers between the last record and the furthest held message that aren't held, in
 // order, so that they can be resent.
 pub fn Receiver.missing(self) -> List<Run> {
+  claim never panics
+  claim terminates
+
   if @last is some(last) { @held.gaps_after(last.sequence) } else { [] }
 }
 
@@ -95,8 +109,12 @@ fn Receiver.nearest_reset(self) -> Sequence? { @held.nearest_reset(try @last?.se
 
 // Releases a held message, and those that follow it without a gap.
 fn Receiver.release_from(edit self, first: Sequence) -> List<Numbered> {
+  claim if (old @held).get(first) is not none { @held.count() < (old @held).count() }
+
   var released = List<Numbered>(), sequence = first
   while @held.remove(sequence) is some(bytes) {
+    decreases @held.count()
+
     // Damage that's only seen now costs just this message, and leaves its place for another copy.
     next = (inspection.decode(bytes, @schema, @last) catch _ { none }) else break
     @held.drop_passed(sequence)

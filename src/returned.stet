@@ -14,9 +14,16 @@ internal fn Returned.get(self, sequence: Sequence) -> [u8]? { (try @messages.get
 
 // Keeps the message of the new last record, and forgets those that this makes too old.
 internal fn Returned.add(edit self, last: Sequence, take bytes: List<u8>, window: Window) {
+  claim @get(last) is some(kept) and kept == old bytes
+  claim every other: Sequence {
+    other == last or @get(other) is none or @get(other) == (old self).get(other)
+  }
+
   // A window can be so large that a number is ahead again before it's too old.
   while @oldest_first.first() is some(oldest)
       and (is_too_old(oldest, last, window) or message.is_ahead(oldest, last)) {
+    invariant every other: Sequence { @get(other) is none or @get(other) == (old self).get(other) }
+
     @messages.swap_remove(oldest)
     @oldest_first.pop_front()
   }
