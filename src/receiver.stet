@@ -6,6 +6,7 @@ import ./inspection { Numbered }
 import ./message { Sequence, Stamp }
 import ./returned { Returned, Window }
 import ./schema { Schema }
+import ./stream { Stream }
 
 // The receiving end of one stream, which may arrive on several lines at once.
 pub type Receiver {
@@ -17,6 +18,12 @@ pub type Receiver {
   has_clashed: Bool,
 }
   claim inspection.fits(@last, @schema)
+  claim every sequence: Sequence {
+    @held.get(sequence) is none or message.is_ahead(sequence, @last?.sequence)
+  }
+  claim every pub method {
+    if (old @held).count() <= old @window { @held.count() <= @window }
+  }
 
 // Why a receiver refuses a message that isn't damaged.
 pub type BadSequence =
@@ -34,6 +41,8 @@ BadSequence is Shown {
 
 // A new receiver holds messages until a reset comes, so it can join a stream at any point.
 pub fn Receiver.new(take schema: Schema, window: Window) -> Receiver {
+  claim result.held.count() == 0
+
   Receiver {
     schema,
     window,
@@ -49,6 +58,25 @@ pub fn Receiver.new(take schema: Schema, window: Window) -> Receiver {
 pub fn Receiver.receive(edit self, bytes: [u8]) -> List<Numbered> fails Damaged | BadSequence {
   claim never panics except [held.out_of_room]
   claim terminates
+  claim if fails and not @has_clashed { identical(self, old self) }
+  claim if old @has_clashed { fails BadSequence.clash and @has_clashed }
+  claim every stream: Stream, n: Size {
+    if (old self).is_reading(stream) and stream.has_cut(n, bytes) {
+      fails Damaged and identical(self, old self)
+    }
+  }
+
+  claim every stream: Stream, n: Size {
+    if (old self).is_reading(stream) and n < stream.sent.size and bytes == stream.sent[n].bytes {
+      if succeeds {
+        @has_returned(result, old self, stream)
+      } else {
+        fails BadSequence.too_old
+          and n + @window + 1 < @position(stream)
+          and identical(self, old self)
+      }
+    }
+  }
 
   if @has_clashed { fail BadSequence.clash }
 
@@ -84,10 +112,17 @@ pub fn Receiver.receive(edit self, bytes: [u8]) -> List<Numbered> fails Damaged 
 pub fn Receiver.give_up(edit self) -> List<Numbered> {
   claim never panics except [held.out_of_room]
   claim terminates
+  claim every stream: Stream {
+    if (old self).is_reading(stream) { @has_returned(result, old self, stream) }
+  }
 
   var released = List<Numbered>()
   while @nearest_reset() is some(reset) {
     decreases @held.count()
+    invariant @held.count() <= (old @held).count() and @window == old @window
+    invariant every stream: Stream {
+      if (old self).is_reading(stream) { @has_returned(released, old self, stream) }
+    }
 
     released += @release_from(reset)
   }
@@ -110,19 +145,108 @@ fn Receiver.nearest_reset(self) -> Sequence? { @held.nearest_reset(try @last?.se
 // Releases a held message, and those that follow it without a gap.
 fn Receiver.release_from(edit self, first: Sequence) -> List<Numbered> {
   claim if (old @held).get(first) is not none { @held.count() < (old @held).count() }
-
-  var released = List<Numbered>(), sequence = first
-  while @held.remove(sequence) is some(bytes) {
-    decreases @held.count()
-
-    // Damage that's only seen now costs just this message, and leaves its place for another copy.
-    next = (inspection.decode(bytes, @schema, @last) catch _ { none }) else break
-    @held.drop_passed(sequence)
-    @returned.add(sequence, bytes, @window)
-    @last = next
-    released.push(next)
-    sequence = message.next_sequence(sequence)
+  claim @held.count() <= (old @held).count()
+  claim @window == old @window and @has_clashed == old @has_clashed
+  claim every stream: Stream {
+    if (old self).is_reading(stream) { @has_returned(result, old self, stream) }
   }
 
-  released
+  var released = List<Numbered>(), sequence = first
+  loop {
+    decreases @held.count()
+    invariant @held.count() <= (old @held).count()
+    invariant if released.is_empty() {
+      sequence == first and identical(self, old self)
+    } else {
+      @held.count() < (old @held).count()
+    }
+
+    invariant every stream: Stream {
+      if (old self).is_reading(stream) { @has_returned(released, old self, stream) }
+    }
+
+    released.push(@release(sequence) else return released)
+    sequence = message.next_sequence(sequence)
+  }
+}
+
+// Makes a held message's record the last, and returns it. Damage that's only seen now costs just
+// this message, and leaves its place for another copy.
+fn Receiver.release(edit self, sequence: Sequence) -> Numbered? {
+  claim if (old @held).get(sequence) is none {
+    result is none and @held.count() == (old @held).count()
+  } else {
+    @held.count() < (old @held).count()
+  }
+
+  claim @window == old @window and @has_clashed == old @has_clashed
+  claim every stream: Stream {
+    if (old self).is_reading(stream) {
+      (n, due) = (stream.index(sequence), (old self).position(stream))
+      @is_reading(stream)
+        and if result is some(numbered) {
+          numbered.sequence == sequence
+            and stream.has_record(sequence, numbered.record)
+            and (n == due or (n > due and stream.sent[n].is_reset))
+            and @position(stream) == n + 1
+        } else {
+          @position(stream) == due
+        }
+    }
+  }
+
+  bytes = try @held.remove(sequence)
+  last = try (inspection.decode(bytes, @schema, @last) catch _ { none })
+  @held.drop_passed(last.sequence)
+  @returned.add(last.sequence, bytes, @window)
+  @last = last
+  last
+}
+
+// ## Terms for the claims
+
+// Whether all that the receiver knows came from this stream.
+internal spec fn Receiver.is_reading(self, stream: Stream) -> Bool {
+  not @has_clashed
+    and inspection.is_reading(stream, @schema, @last)
+    and every sequence: Sequence {
+      if @held.get(sequence) is some(bytes) { stream.has_message(sequence, bytes) }
+    }
+    and every sequence: Sequence {
+      if @returned.get(sequence) is some(bytes) { stream.has_message(sequence, bytes) }
+    }
+}
+
+// The index of the message after the last record's, or 0 before there's a last.
+internal spec fn Receiver.position(self, stream: Stream) -> Int {
+  if @last is some(last) { stream.index(last.sequence) + 1 } else { 0 }
+}
+
+// Whether these records lead from where `before` was to where this receiver is. Each is one that
+// was written, and comes directly after the one before it, or else is a later reset.
+internal spec fn Receiver.has_returned(
+  self,
+  records: [Numbered],
+  before: Receiver,
+  stream: Stream,
+) -> Bool {
+  start = before.position(stream)
+  @is_reading(stream)
+    and @position(stream) == position_after(records, records.size, start, stream)
+    and every i, numbered in records {
+      (n, due) = (stream.index(numbered.sequence), position_after(records, i, start, stream))
+      stream.has_record(numbered.sequence, numbered.record)
+        and (n == due or (n > due and stream.sent[n].is_reset))
+    }
+}
+
+internal spec fn position_after(
+  records: [Numbered],
+  count: Int,
+  start: Int,
+  stream: Stream,
+) -> Int {
+  require 0 <= count <= records.size
+
+  if count == 0 { start } else { stream.index(records[count - 1].sequence) + 1 }
 }

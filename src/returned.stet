@@ -8,7 +8,11 @@ pub type Window = Int where it >= 1
 
 internal type Returned { messages: Map<Sequence, List<u8>>, oldest_first: Deque<Sequence> }
 
-internal fn Returned.new() -> Returned { Returned { messages: Map(), oldest_first: Deque() } }
+internal fn Returned.new() -> Returned {
+  claim every sequence: Sequence { result.get(sequence) is none }
+
+  Returned { messages: Map(), oldest_first: Deque() }
+}
 
 internal fn Returned.get(self, sequence: Sequence) -> [u8]? { (try @messages.get(sequence))[..] }
 

@@ -1,0 +1,25 @@
+import ./schema { Field }
+
+fn counter() -> Schema {
+  Schema.new([Field { name: "id", kind: :int, rule: :increment(1) }])
+}
+
+// With an interval of 3, messages 0, 3, 4 and 7 are resets.
+fn entries() -> List<Entry> {
+  List.filled_by(9, n => Entry { record: [:int(n)], requests_reset: n == 4 })
+}
+
+// A proof would also hold if no stream could meet its conditions, so here are some that do.
+test "the law of order applies to a real stream" {
+  events: List<Event> = [
+    :whole(1),
+    :whole(0),
+    :cut_short(2, 1),
+    :whole(5),
+    :whole(4),
+    :give_up,
+    :whole(0),
+    :whole(6),
+  ]
+  expect records_are_exact_and_in_order(counter(), 3, Int.max_value(), entries(), 2, events)
+}
