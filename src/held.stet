@@ -165,3 +165,13 @@ fn put_with_room<K: Key + Ordered, V>(edit map: SortedMap<K, V>, take key: K, ta
 internal fn out_of_room() -> never {
   panic("a receiver can't index 2^48 numbers at once, or take 2^63 messages in all")
 }
+
+// ## Terms for the claims
+
+internal spec fn Held.sequences(self) -> List<Sequence> {
+  claim result.size == @count() by { @messages.size_counts_entries() }
+  claim result.all_distinct(sequence => sequence) by { @messages.is_ascending_when_valid() }
+  claim every sequence in result { @get(sequence) is not none }
+
+  @messages.entries().map(entry => entry.key)
+}

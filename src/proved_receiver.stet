@@ -71,6 +71,79 @@ pub fn records_are_exact_and_in_order(
   true
 }
 
+// One writer writes the entries, and each message reaches a new receiver whole, once or more, in
+// the order of `arrivals`. None is overtaken by more than a window of later ones. The receiver then
+// returns just the records from the first reset to arrive onward, in order.
+pub fn every_record_is_returned(
+  schema: Schema,
+  reset_every: ResetInterval,
+  first: Sequence,
+  entries: [Entry],
+  window: Window,
+  arrivals: [Size],
+) -> Bool {
+  proved require every entry in entries { schema.accepts(entry.record) }
+  proved require every n in arrivals { n < entries.size }
+  proved require every n in 0..entries.size { arrivals.has(n) }
+  proved require every time in 0..=arrivals.size, n in 0..entries.size {
+    arrivals[..time].has(n) or overtakers(n, arrivals[..time], entries.size).size <= window
+  }
+
+  claim succeeds and result
+
+  stream = write_all(schema, reset_every, first, entries)
+  var receiver = Receiver.new(schema, window), due = 0, has_reset_arrived = false
+  for time, n in arrivals {
+    invariant receiver.is_reading(stream) and receiver.position(stream) == due
+    invariant receiver.window == window and has_reset_arrived == (due > 0)
+    invariant every k in 0..entries.size {
+      receiver.holds(k, stream) == (k >= due and arrivals[..time].has(k))
+    }
+
+    invariant not receiver.holds(due, stream)
+    invariant every k in 0..entries.size {
+      if receiver.holds(k, stream) and stream.sent[k].is_reset { has_reset_arrived }
+    }
+
+    // All that's held has overtaken the message that's due, so the window never overflows.
+    prove receiver.has_room_for(n, stream) by {
+      if n > due and not receiver.holds(n, stream) {
+        prove not arrivals[..time + 1].has(due)
+        prove arrivals[..time + 1][time] == n
+        receiver.holds_fewer_than(overtakers(due, arrivals[..time + 1], entries.size), n, stream)
+      }
+    }
+
+    if stream.sent[n].is_reset and not has_reset_arrived { (due, has_reset_arrived) = (n, true) }
+    released = receiver.receive(stream.sent[n].bytes) catch BadSequence.too_old { continue }
+    spec start = due
+    for i, numbered in released {
+      invariant due == start + i
+
+      if not has_reset_arrived or due >= entries.size { return false }
+      if index_of(numbered.sequence, first) != due or numbered.record != entries[due].record {
+        return false
+      }
+
+      due += 1
+    }
+  }
+
+  prove not receiver.holds(due, stream)
+  due == entries.size
+}
+
+// The later messages that have arrived, each counted once.
+pub spec fn overtakers(n: Int, arrived: [Size], count: Int) -> List<Int> {
+  claim every k in arrived {
+    if n < k < count { result.has(k) }
+  } by {
+    if n < k < count { prove range_list(n + 1, count)[k - n - 1] == k }
+  }
+
+  range_list(n + 1, count).filter(later => any k in arrived { k == later })
+}
+
 // How many messages came before the one with this number.
 fn index_of(sequence: Sequence, first: Sequence) -> Int {
   Int((i128(sequence) - first).floor_mod(i128(1) << 63))

@@ -23,3 +23,8 @@ test "the law of order applies to a real stream" {
   ]
   expect records_are_exact_and_in_order(counter(), 3, Int.max_value(), entries(), 2, events)
 }
+
+test "the law of completeness applies to a real stream" {
+  arrivals: List<Size> = [1, 3, 0, 2, 3, 5, 6, 4, 1, 8, 7, 8]
+  expect every_record_is_returned(counter(), 3, Int.max_value(), entries(), 2, arrivals)
+}

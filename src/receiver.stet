@@ -78,6 +78,16 @@ pub fn Receiver.receive(edit self, bytes: [u8]) -> List<Numbered> fails Damaged 
     }
   }
 
+  claim every stream: Stream, n: Size {
+    if succeeds
+        and (old self).is_reading(stream)
+        and n < stream.sent.size
+        and bytes == stream.sent[n].bytes
+        and (old self).has_room_for(n, stream) {
+      @lost_nothing(n, result, old self, stream)
+    }
+  }
+
   if @has_clashed { fail BadSequence.clash }
 
   stamp = inspection.check(bytes, @schema, @last)
@@ -151,6 +161,14 @@ fn Receiver.release_from(edit self, first: Sequence) -> List<Numbered> {
     if (old self).is_reading(stream) { @has_returned(result, old self, stream) }
   }
 
+  claim every stream: Stream {
+    if (old self).is_reading(stream) and (old self).can_release(first, stream) {
+      result.size > 0
+        and @released_run(stream.index(first), result, old self, stream)
+        and not @holds(@position(stream), stream)
+    }
+  }
+
   var released = List<Numbered>(), sequence = first
   loop {
     decreases @held.count()
@@ -163,6 +181,14 @@ fn Receiver.release_from(edit self, first: Sequence) -> List<Numbered> {
 
     invariant every stream: Stream {
       if (old self).is_reading(stream) { @has_returned(released, old self, stream) }
+    }
+
+    invariant every stream: Stream {
+      if (old self).is_reading(stream) and released.size > 0 {
+        @released_run(stream.index(first), released, old self, stream)
+          and stream.index(sequence) == @position(stream)
+          and @last is not none
+      }
     }
 
     released.push(@release(sequence) else return released)
@@ -195,6 +221,21 @@ fn Receiver.release(edit self, sequence: Sequence) -> Numbered? {
     }
   }
 
+  claim every stream: Stream {
+    if (old self).is_reading(stream) {
+      (result is not none) == (old self).can_release(sequence, stream)
+        and every k in 0..stream.sent.size {
+          @holds(k, stream)
+            == ((old self).holds(k, stream)
+              and if result is none {
+                k != stream.index(sequence)
+              } else {
+                k > stream.index(sequence)
+              })
+        }
+    }
+  }
+
   bytes = try @held.remove(sequence)
   last = try (inspection.decode(bytes, @schema, @last) catch _ { none })
   @held.drop_passed(last.sequence)
@@ -213,7 +254,9 @@ internal spec fn Receiver.is_reading(self, stream: Stream) -> Bool {
       if @held.get(sequence) is some(bytes) { stream.has_message(sequence, bytes) }
     }
     and every sequence: Sequence {
-      if @returned.get(sequence) is some(bytes) { stream.has_message(sequence, bytes) }
+      if @returned.get(sequence) is some(bytes) {
+        stream.has_message(sequence, bytes) and stream.index(sequence) < @position(stream)
+      }
     }
 }
 
@@ -249,4 +292,77 @@ internal spec fn position_after(
   require 0 <= count <= records.size
 
   if count == 0 { start } else { stream.index(records[count - 1].sequence) + 1 }
+}
+
+// Whether message n is held.
+internal spec fn Receiver.holds(self, n: Int, stream: Stream) -> Bool {
+  0 <= n < stream.sent.size and @held.get(stream.sequence(n)) is not none
+}
+
+spec fn Receiver.can_release(self, sequence: Sequence, stream: Stream) -> Bool {
+  n = stream.index(sequence)
+  @holds(n, stream) and (n == @position(stream) or stream.sent[n].is_reset)
+}
+
+// Whether these are the records from message `start` on, and just the later messages are still
+// held.
+spec fn Receiver.released_run(
+  self,
+  start: Int,
+  records: [Numbered],
+  before: Receiver,
+  stream: Stream,
+) -> Bool {
+  @position(stream) == start + records.size
+    and every i, numbered in records { stream.index(numbered.sequence) == start + i }
+    and every k in 0..stream.sent.size {
+      @holds(k, stream) == (before.holds(k, stream) and k >= @position(stream))
+    }
+}
+
+// Whether message n can arrive without more than a window being held.
+internal spec fn Receiver.has_room_for(self, n: Int, stream: Stream) -> Bool {
+  @held.count() < @window or @holds(n, stream) or n <= @position(stream)
+}
+
+// Whether this is what `before` becomes if message n is released or held, and no other is dropped
+// or skipped, apart from those before the first reset.
+internal spec fn Receiver.lost_nothing(
+  self,
+  n: Int,
+  records: [Numbered],
+  before: Receiver,
+  stream: Stream,
+) -> Bool {
+  require 0 <= n < stream.sent.size
+
+  due = before.position(stream)
+  is_released = n == due or (due == 0 and stream.sent[n].is_reset)
+  (if is_released and not before.holds(n, stream) {
+    records.size > 0
+      and @position(stream) == n + records.size
+      and not @holds(@position(stream), stream)
+      and every i, numbered in records { stream.index(numbered.sequence) == n + i }
+  } else {
+    records.size == 0 and @position(stream) == due
+  })
+    and every k in 0..stream.sent.size {
+      @holds(k, stream) == ((k == n or before.holds(k, stream)) and k >= @position(stream))
+    }
+}
+
+// If every held message is in a list that has another too, there's room for one more.
+internal proof fn Receiver.holds_fewer_than(self, indexes: [Int], spare: Int, stream: Stream) {
+  require @is_reading(stream),
+    indexes.has(spare),
+    0 <= spare < stream.sent.size,
+    not @holds(spare, stream)
+  require every k in 0..stream.sent.size {
+    if @holds(k, stream) { indexes.has(k) }
+  }
+
+  claim @held.count() < indexes.size
+
+  sequences = @held.sequences() + [stream.sequence(spare)]
+  pigeonhole(sequences, sequence => stream.index(sequence), indexes)
 }
