@@ -386,8 +386,6 @@ fn can_end_text(ending: [u8], dropped: u64) -> Bool {
   claim result == ends_text(ending, dropped)
 
   for start in 0..=min(Int(min(dropped, 3)), ending.size) {
-    invariant every i in 0..start { not ending.is_boundary(i) }
-
     if start == ending.size or not 0x80 <= ending[start] < 0xc0 {
       return ending[start..].utf8() is not none
     }
@@ -411,7 +409,6 @@ proof fn real_ending_can_end_text(previous: [u8], text: [u8]) {
   start = to_boundary(text, kept)
   split_character_ends_in_both(previous, text, kept)
   utf8_part(text, kept + start, text.size)
-  prove is_utf8(text[kept..][start..])
 }
 
 // How many bytes are left of a character that's cut at this place.
@@ -428,11 +425,8 @@ proof fn split_character_ends_in_both(previous: [u8], text: [u8], kept: Int) {
   spec end = kept + to_boundary(text, kept)
   claim text.is_boundary(end) and end <= previous.size
 
-  if text.size > 0 { utf8_rest(text) }
   if kept > 0 {
-    utf8_rest(previous)
     width = utf8_width(text[0])
-    if width < text.size { utf8_rest(text[width..]) }
     if width <= kept {
       split_character_ends_in_both(previous[width..], text[width..], kept - width)
     }

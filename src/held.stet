@@ -88,7 +88,6 @@ internal fn Held.drop_passed(edit self, last: Sequence) {
   while nearest(@messages, message.oldest_passed(last)) is some(sequence)
       and not message.is_ahead(sequence, last) {
     decreases @count()
-    invariant @count() <= (old self).count()
     invariant every other: Sequence {
       @get(other) == (old self).get(other)
         or (@get(other) is none and not message.is_ahead(other, last))

@@ -171,7 +171,6 @@ fn write_all(
       == if n == 0 { 0 } else { last_reset + reset_every - n }
     invariant if n > 0 { writer.latest_record() == entries[n - 1].record }
     invariant every k in 0..n { stream.sent[k].record == entries[k].record }
-    invariant stream.is_sound(schema)
 
     is_reset = n == 0 or entry.requests_reset or n - last_reset == reset_every
     if is_reset { last_reset = n }

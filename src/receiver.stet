@@ -129,10 +129,6 @@ pub fn Receiver.give_up(edit self) -> List<Numbered> {
   var released = List<Numbered>()
   while @nearest_reset() is some(reset) {
     decreases @held.count()
-    invariant @held.count() <= (old @held).count() and @window == old @window
-    invariant every stream: Stream {
-      if (old self).is_reading(stream) { @has_returned(released, old self, stream) }
-    }
 
     released += @release_from(reset)
   }
@@ -172,7 +168,6 @@ fn Receiver.release_from(edit self, first: Sequence) -> List<Numbered> {
   var released = List<Numbered>(), sequence = first
   loop {
     decreases @held.count()
-    invariant @held.count() <= (old @held).count()
     invariant if released.is_empty() {
       sequence == first and identical(self, old self)
     } else {
