@@ -268,7 +268,7 @@ internal spec fn Reader.is_cut_message(
 
 // Whether the bytes are a reset with another fingerprint. Its bitmap has to be as long as this
 // schema's, since that's how a reader finds the stamp.
-internal spec fn is_foreign_reset(bytes: [u8], schema: Schema) -> Bool {
+spec fn is_foreign_reset(bytes: [u8], schema: Schema) -> Bool {
   any other: Schema, stamp: Stamp, previous: List<Value>, record: List<Value> {
     other.fingerprint != schema.fingerprint
       and message.bitmap_size(other.fields.size) == message.bitmap_size(schema.fields.size)

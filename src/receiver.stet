@@ -59,7 +59,8 @@ pub fn Receiver.receive(edit self, bytes: [u8]) -> List<Numbered> fails Damaged 
   claim never panics except [held.out_of_room]
   claim terminates
   claim if fails and not @has_clashed { identical(self, old self) }
-  claim if old @has_clashed { fails BadSequence.clash and @has_clashed }
+  claim if @has_clashed or old @has_clashed { fails BadSequence.clash }
+  claim if fails BadSequence.clash { @has_clashed }
   claim every stream: Stream, n: Size {
     if (old self).is_reading(stream) and stream.has_cut(n, bytes) {
       fails Damaged and identical(self, old self)
@@ -122,6 +123,7 @@ pub fn Receiver.receive(edit self, bytes: [u8]) -> List<Numbered> fails Damaged 
 pub fn Receiver.give_up(edit self) -> List<Numbered> {
   claim never panics except [held.out_of_room]
   claim terminates
+  claim @has_clashed == old @has_clashed
   claim every stream: Stream {
     if (old self).is_reading(stream) { @has_returned(result, old self, stream) }
   }
