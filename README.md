@@ -1,7 +1,8 @@
 # predictable
 A Stet package that encodes a stream of similar records by leaving out every field that follows its
 rule, and learns the best rule for each field from samples. Each message starts with a bitmap of the
-fields that defied prediction, and carries only those. Periodic resets let late readers join.
+fields that defied prediction, and carries only those. Periodic resets let late readers join, and a
+receiver puts a stream back in order when its messages are repeated, swapped or resent.
 
 Add it with `stet add DIR feeds/predictable`, where DIR is this folder.
 
@@ -47,6 +48,72 @@ note: default absent
 demo/main.stet goes further. It sends trained rules to a reader as JSON, joins late and loses a
 message. Build and run it with `stet build demo/main.stet -o tmp/demo && tmp/demo`.
 
+## A feed on two lines
+A reader takes any message but the next one for a gap. So if a feed travels on two lines, or a link
+repeats or swaps messages, give them all to one receiver as they arrive.
+
+```stet
+import feeds/predictable { BadSequence, Field, Receiver, Schema, Writer }
+
+fn main() {
+  schema = Schema.new([Field { name: "id", kind: :int, rule: :increment(1) }])
+  var writer = Writer.new(schema, reset_every: 5), receiver = Receiver.new(schema, window: 100)
+  sent = List.filled_by(7, n => writer.write([:int(1000 + n)]))
+
+  // Line A loses 1 and 4. Line B runs late, and loses 4 too.
+  arrivals = [("A", 0), ("A", 2), ("B", 0), ("A", 3), ("B", 1), ("A", 5), ("B", 2), ("A", 6)]
+  for (line, n) in arrivals {
+    // A line that's more than a window behind does no harm.
+    released = receiver.receive(sent[n]) catch BadSequence.too_old { continue }
+    for next in released {
+      Console.print("after {line}{n}, record {next.sequence}: {next.record}")
+    }
+  }
+
+  // Have these resent, and pass them to `receive` like any others.
+  for run in receiver.missing() { Console.print("missing {run.count} from {run.first}") }
+
+  // Or stop waiting, as on a timer or at the stream's end.
+  for next in receiver.give_up() {
+    Console.print("gave up, record {next.sequence}: {next.record}")
+  }
+}
+```
+```text
+after A0, record 0: [1000]
+after B1, record 1: [1001]
+after B1, record 2: [1002]
+after B1, record 3: [1003]
+missing 1 from 4
+gave up, record 5: [1005]
+gave up, record 6: [1006]
+```
+
+The *last* is the last record that the receiver returned. Numbers wrap, so one is *ahead* if it's 1
+to 2^62 - 1 steps after the last, and otherwise *passed*. Before there's a last, all are ahead. The
+first row that fits a message applies.
+
+| The message | What happens |
+|-|-|
+| Damaged, or another schema's reset | It fails as for a reader, and changes nothing, so another copy can take its place. |
+| Passed, and more than a window before the last | It fails with `:too_old`, and changes nothing. |
+| A number that's held or was returned, with other bytes | It fails with `:clash`, since the writer has probably restarted. All that's held is dropped, and every later message fails with `:clash`, even a damaged one. |
+| A repeat, or any other passed number | It's ignored. |
+| The first reset to arrive, or directly after the last | It's released, and so are the held messages that follow it without a gap. |
+| Any other, even a reset | It's held. If more than a window are then held, the receiver goes on from the nearest held reset, or if there's none, drops the message held longest. |
+
+A held message is dropped once its number is passed. So is one whose damage can't be seen until its
+turn. Nothing fails then, and another copy can take its place.
+
+**A receiver needs whole messages with undamaged values, whose numbers only go up.** After a clash,
+or a restart from lower numbers, start a new one. Such a restart may only show as `:too_old`, or not
+at all.
+
+It keeps only the held messages, the returned ones that aren't yet too old, and the last record. A
+million short messages take under a second with a window of 100,000, or about 2 s if each window is
+shuffled. Each record that it returns is a copy, and one call can return a window of them and one
+more.
+
 ## Rules
 A field's kind is `:int` (64 bits), `:text` or `:bytes`, and any value may be `:absent`. Send a
 decimal as its units, and a float as its bits.
@@ -75,21 +142,27 @@ what's read.
 | `reader.read(message)` | Returns the record, or none while it waits. If it fails on a damaged message, it then waits for a reset. |
 | `reader.receive(message)`, then `reader.record()` | Does the same, and lends the record without copying it. |
 | `reader.sequence` | The latest record's number, or none while it waits. A jump ahead shows how many were lost. |
-| `train(schema, sample, reset_every = 100)` | Returns the schema with the cheapest rule for each field. In a tie, a field keeps its rule. |
+| `Receiver.new(schema, window)` | Joins a stream at any point, and holds up to `window` messages, which is at least 1. |
+| `receiver.receive(message)` | Returns the records that this releases, in order, each as a `Numbered { sequence, record }`. It fails with a `Damaged` or a `BadSequence`. |
+| `receiver.missing()` | Returns the numbers between the last and the furthest held that aren't held, in order, as `Run { first, count }`. Before there's a last, none are missing. |
+| `receiver.give_up()` | Goes on from each held reset in turn, and returns those records. Messages that are still ahead stay held. |
+| `train(schema, sample, reset_every = 100)` | Returns the schema with the cheapest rule for each field, counting the bytes in messages and not the rule's own size. In a tie, a field keeps its rule. |
 | `costs(schema, sample, reset_every = 100)` | Returns the bytes that each field takes under its rule. |
 
 ## What's left to you
 - **Deliver whole, undamaged messages.** On TCP or in a file, put a length before each, as
   `cursor.put_length_prefixed` does. There's no checksum on the values, so a flipped bit can give
   wrong records until the next reset.
-- **Drop repeated messages before they reach the reader.** A repeat counts as a gap, unless it's a
-  reset. That's read again, with any repeats that follow it in order, so records can come twice.
+- **Use a receiver if messages can be repeated or late.** To a reader, a repeat counts as a gap,
+  unless it's a reset. That's read again, with any repeats that follow it in order, so records can
+  come twice.
 - **Limit the size of values, if you don't trust the sender.** Under `:ending`, each small message
-  can add to a value, and the reader sets no limit. Check `reader.record()`, and start a new reader
-  if a value is too long.
+  can add to a value, and neither a reader nor a receiver sets a limit. Check the records, and start
+  a new one if a value is too long.
 - **When you restart or retrain, give the new writer a `first_sequence` above every number that the
-  stream has used,** such as the old writer's `next_sequence`. Otherwise a reader that misses its
-  first messages can take it for the old writer, and yield wrong records.
+  stream has used,** such as the old writer's `next_sequence`. Writers start from 0 by default, and
+  there's no stream id. So otherwise a reader or a receiver that misses its first messages can take
+  it for the old writer, and yield wrong records.
 - **Give readers the new schema when you retrain.** Until then, they fail with `:other_schema` at
   each reset. A trained default is a value from your sample, so look before you publish one.
 - **Start a new stream when you add or remove fields.** If that changes the size of the bitmap, an
@@ -118,6 +191,19 @@ takes about 0.2 µs, and training on a million records about 4 s.
 - Even from damaged bytes, a record has one value for each field, absent or of that field's kind.
 - No bytes can make a reader panic or hang, nor any record a writer, short of running out of memory.
 
+**Receiving** (src/proved_receiver.stet and src/receiver.stet)
+- However one writer's messages are lost, cut, repeated or reordered, and whenever you give up, each
+  record that a receiver with the same schema returns is exactly the one written. None comes twice or
+  out of order, and after a gap nothing comes until a reset.
+- Among those messages, one that's cut short fails as damaged. A whole one only fails if it's too
+  old, and never as a clash.
+- If every message from the writer's first arrives whole, once or more, never overtaken by more than
+  a window of later ones, and you don't give up, you get every record from the first reset to arrive
+  onward.
+- Whatever bytes arrive, no more than a window of messages stay held. A failure other than a clash
+  changes nothing, and after a clash every message fails as one.
+- No bytes can make a receiver panic or hang, short of running out of memory or taking 2^63 messages.
+
 **Writing** (src/writer.stet)
 - Resets come first, at each interval and on request, and at no other time.
 - A message's bitmap marks just the fields that differ from what the table of rules predicts. Only
@@ -142,6 +228,8 @@ takes about 0.2 µs, and training on a million records about 4 s.
 - Bytes that happen to be a sound reset or next message are read as one, and the reader may then be
   wrong until a real reset. They can come from a flipped bit, a second writer, or a schema whose
   bitmap is of another size.
+- A receiver that joins late can fill its window before any reset comes, and drop a message that
+  overtook that reset. It then has a gap to fill, like any other.
 - Two schemas share a fingerprint by chance about one time in four billion. Someone who chooses the
   values in your sample can make it happen, through a trained default.
 - The proofs about training and schemas cover the calls that return. That those never panic or hang
@@ -153,8 +241,12 @@ takes about 0.2 µs, and training on a million records about 4 s.
   of the format.
 - Which failure is reported for a cut or otherwise damaged message, a bad record or a bad schema,
   and that damage such as bytes left over, a spare bit or invalid text is refused at all.
-- That `receive` is no slower when earlier messages have built up a long value. `read` is, since it
-  copies the record.
+- A receiver's other rules: what's missing, how far giving up goes, what a full window releases or
+  drops, when a message is too old or a clash, and what it does with other damage or a second writer.
+  tests/receiver_model.tests is a second, plain version of them.
+- That a receiver forgets the messages that are too old, and its speed (test/large_window.stet).
+- That a reader's `receive` is no slower when earlier messages have built up a long value. Its
+  `read` is, and so is a receiver, since they copy the record.
 - That a restarted or retrained writer never misleads a reader, if its numbers are above the old
   one's.
 - That a waiting reader doesn't join a stream whose bitmap is of another size, unless that stream's
