@@ -73,8 +73,8 @@ pub fn Reader.record(self) -> [Value]? {
 }
 
 // Turns the previous record into the message's, and returns its number. Returns none if the message
-// depends on one that wasn't read.
-internal fn read_message(
+// depends on one that wasn't read. It's inline so that a receiver's calls don't slow a reader down.
+internal inline fn read_message(
   bytes: [u8],
   schema: Schema,
   latest: Sequence?,
