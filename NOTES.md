@@ -1,12 +1,12 @@
 # Notes
 
 ## Open questions about the spec
-- **Should a receiver that joins late be sure of every record from its first reset?** Rule 11 is
-  about a stream whose every message arrives, from the writer's first. A receiver that joins later
-  can fill its window before any reset comes, and then drops the message held longest, as the ticket
-  says. With a window of 2 and a reset at 5, the arrivals 6, 3, 4 and 5 lose 6, though nothing was
-  overtaken twice. It's reported as missing once a later message is held. Dropping the lowest number
-  would keep it.
+- **What follows a skip, if the next message isn't a reset?** It can't be read, since it depends on
+  a skipped one (rule 10), and the ticket's cases all skip to just before a reset. I take "carries
+  on" to mean that it's skipped too, whether it's held or arrives later, and so on up to a reset or
+  a gap. So with 3 to 6 held and a reset at 5, skipping through 2 returns 5 and 6. If 4 is missing,
+  the receiver waits for it, as it might be a reset. Holding 3 and 4 instead would leave the
+  receiver waiting with nothing missing.
 
 ## Rules that must always hold
 1. Every record that I write is read back exactly, whatever rules I chose.
@@ -23,10 +23,14 @@
     returns is exactly the one written. None comes twice or out of order, and after a gap nothing
     comes until a reset.
 11. If every message arrives whole, never overtaken by more than a window of later ones, and I don't
-    give up, a receiver gives me every record from the first reset to arrive onward.
+    give up or skip, a receiver gives me every record from the first reset to arrive onward.
 12. No bytes can crash a receiver.
 13. A receiver keeps only the held messages, and the returned ones that aren't yet too old. A million
     messages take seconds, even with a window of 100,000, however they arrive.
+14. A number that I skip is never reported as missing, and its record is never returned afterward.
+15. Skipping changes nothing for a receiver that I never ask to skip.
+16. A skip never fails, and never abandons a gap after its number. Skipping a trillion numbers takes
+    no longer than skipping one, apart from the held messages among them.
 
 ## Other rules
 - Steps and differences wrap around at 64 bits, and the sequence number after 2^63 - 1 is 0.
@@ -42,6 +46,10 @@
 - A repeat of a held message doesn't change how long it has been held.
 - A run of missing numbers that passes 2^63 - 1 carries on from 0, as one run.
 - However large its window, a receiver forgets a returned message once that number is ahead again.
+- A message with a skipped number has no turn, even directly after the last record. So an ending
+  that doesn't fit is ignored there, as it is for a passed number.
+- A skip is forgotten once a later record is returned. Its numbers are then just passed, and can be
+  used again when the numbers wrap around to them.
 - If several rules beat a field's own by the same amount, the trainer prefers copy, then difference
   or ending, then increment, then default. Of two steps or two defaults, it takes the one that the
   sample shows first.

@@ -151,7 +151,7 @@ test "a repeat doesn't save the message that has been held longest" {
   expect receiver.receive(sent(1)) == records([1, 2])
 }
 
-// This is the case behind the open question in NOTES.md.
+// README.md gives this as a limit.
 test "a late joiner can drop a message that overtook its first reset" {
   var receiver = Receiver.new(counter(), 2)
   expect_nothing(edit receiver, [6, 3, 4])
