@@ -12,7 +12,8 @@ import ./stream { Stream }
 pub type Receiver {
   pub readonly schema: Schema,
   pub readonly window: Window,
-  last: Numbered?,  // The last record that was returned.
+  last: Numbered?,     // The last record that was returned.
+  skipped: Sequence?,  // The furthest number that's been skipped since then.
   held: Held,
   returned: Returned,
   has_clashed: Bool,
@@ -47,6 +48,7 @@ pub fn Receiver.new(take schema: Schema, window: Window) -> Receiver {
     schema,
     window,
     last: none,
+    skipped: none,
     held: Held.new(),
     returned: Returned.new(),
     has_clashed: false,
@@ -91,7 +93,13 @@ pub fn Receiver.receive(edit self, bytes: [u8]) -> List<Numbered> fails Damaged 
 
   if @has_clashed { fail BadSequence.clash }
 
-  stamp = inspection.check(bytes, @schema, @last)
+  // After a skip, the number that follows the last record's is checked like a passed one.
+  stamp = if @skipped is none {
+    inspection.check(bytes, @schema, @last)
+  } else {
+    inspection.check(bytes, @schema, none)
+  }
+
   last = @last?.sequence
   if last is some(sequence) and returned.is_too_old(stamp.sequence, sequence, @window) {
     fail BadSequence.too_old
@@ -103,12 +111,14 @@ pub fn Receiver.receive(edit self, bytes: [u8]) -> List<Numbered> fails Damaged 
     fail BadSequence.clash
   }
 
-  if not message.is_ahead(stamp.sequence, last) { return [] }
+  if not @awaits(stamp.sequence) { return [] }
 
   @held.add(stamp, bytes)
   if stamp.follows(last) or (stamp.is_reset and last is none) {
     return @release_from(stamp.sequence)
   }
+
+  if stamp.follows(@skipped) { return @carry_on() }
 
   if @held.count() > @window {
     if @nearest_reset() is some(reset) { return @release_from(reset) }
@@ -138,17 +148,56 @@ pub fn Receiver.give_up(edit self) -> List<Numbered> {
   released
 }
 
-// Returns the numbers between the last record and the furthest held message that aren't held, in
-// order, so that they can be resent.
+// Stops waiting for this number and those before it, as when they can't be resent, and returns the
+// records that this releases. It goes on from each held reset among them, skips the rest, and still
+// waits at later gaps. It does nothing before the first record, or after a clash.
+pub fn Receiver.skip_through(edit self, sequence: Sequence) -> List<Numbered> {
+  // A clash leaves no last record.
+  if @last is none or not @awaits(sequence) { return [] }
+
+  var released = List<Numbered>()
+  while @nearest_reset() is some(reset) and not message.is_ahead(reset, sequence) {
+    released += @release_from(reset)
+  }
+
+  if @awaits(sequence) {
+    @held.drop_passed(sequence)
+    @skipped = sequence
+    released += @carry_on()
+  }
+
+  released
+}
+
+// Returns the numbers between the last record and the furthest held message that aren't held or
+// skipped, in order, so that they can be resent.
 pub fn Receiver.missing(self) -> List<Run> {
   claim never panics
   claim terminates
 
-  if @last is some(last) { @held.gaps_after(last.sequence) } else { [] }
+  if @last is some(last) { @held.gaps_after(@skipped else last.sequence) } else { [] }
+}
+
+// Whether a number is ahead, and hasn't been skipped.
+fn Receiver.awaits(self, sequence: Sequence) -> Bool {
+  message.is_ahead(sequence, @last?.sequence) and message.is_ahead(sequence, @skipped)
 }
 
 // The first reset is released at once, so none is held before there's a last record.
 fn Receiver.nearest_reset(self) -> Sequence? { @held.nearest_reset(try @last?.sequence) }
+
+// Goes through the held messages that directly follow the skipped numbers. Those before a reset can
+// never be read, so they're skipped too.
+fn Receiver.carry_on(edit self) -> List<Numbered> {
+  while @skipped is some(skipped) {
+    next = message.next_sequence(skipped)
+    if @nearest_reset() == next { return @release_from(next) }
+    if @held.remove(next) is none { break }
+    @skipped = next
+  }
+
+  []
+}
 
 // Releases a held message, and those that follow it without a gap.
 fn Receiver.release_from(edit self, first: Sequence) -> List<Numbered> {
@@ -238,6 +287,7 @@ fn Receiver.release(edit self, sequence: Sequence) -> Numbered? {
   @held.drop_passed(last.sequence)
   @returned.add(last.sequence, bytes, @window)
   @last = last
+  @skipped = none
   last
 }
 

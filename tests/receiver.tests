@@ -9,10 +9,10 @@ fn counter(name: Str = "id") -> Schema {
   Schema.new([Field { name, kind: :int, rule: :increment(1) }])
 }
 
-// Messages 0 to 12, of which 0, 5 and 10 are resets. Record n holds `base + n`.
+// Messages 0 to 15, of which 0, 5, 10 and 15 are resets. Record n holds `base + n`.
 fn stream(base: Int = 1000) -> List<List<u8>> {
   var writer = Writer.new(counter(), reset_every: 5)
-  List.filled_by(13, n => writer.write([:int(base + n)]))
+  List.filled_by(16, n => writer.write([:int(base + n)]))
 }
 
 fn sent(n: Sequence) -> List<u8> { stream()[n] }
@@ -177,4 +177,163 @@ test "damage that's only seen in its turn costs nothing but that copy" {
   // Now that it's in its turn, it fails, though its first field had already been read.
   expect receiver.receive(drops_nine) fails :ending_too_long
   expect receiver.receive(messages[2]) == written[2..]
+}
+
+// ## Skipping
+
+test "a skip still waits at a later gap" {
+  var receiver = Receiver.new(counter(), 10)
+  expect_themselves(edit receiver, [0, 1, 2, 3])
+  expect_nothing(edit receiver, [5, 6, 8, 9, 10])
+  expect missing(receiver) == [(4, 1), (7, 1)]
+  expect receiver.skip_through(4) == [holding(5, 1005), holding(6, 1006)]
+  expect missing(receiver) == [(7, 1)]
+  expect receiver.receive(sent(7)) == records([7, 8, 9, 10])
+}
+
+test "a skip beyond the furthest held" {
+  var receiver = Receiver.new(counter(), 10)
+  expect_themselves(edit receiver, [0, 1])
+  expect_nothing(edit receiver, [3])
+  expect receiver.skip_through(4) == [] and missing(receiver) == []
+  expect_nothing(edit receiver, [2, 3, 6])
+  expect missing(receiver) == [(5, 1)]
+  expect receiver.receive(sent(5)) == records([5, 6])
+}
+
+test "a skip goes on from a held reset on the way" {
+  var receiver = Receiver.new(counter(), 10)
+  expect_themselves(edit receiver, [0])
+  expect_nothing(edit receiver, [5, 6, 8, 10, 11, 13, 15])
+  expect receiver.skip_through(9) == records([5, 6, 10, 11])
+  expect missing(receiver) == [(12, 1), (14, 1)]
+  expect receiver.receive(sent(12)) == records([12, 13])
+  expect receiver.receive(sent(14)) == records([14, 15])
+}
+
+test "skips that change nothing" {
+  var receiver = Receiver.new(counter(), 10)
+  expect receiver.skip_through(4) == []
+  expect_themselves(edit receiver, [0, 1])
+  expect receiver.skip_through(1) == [] and receiver.skip_through(0) == []
+  expect_themselves(edit receiver, [2])
+  expect receiver.skip_through(9) == [] and receiver.skip_through(4) == []
+  expect_nothing(edit receiver, [5])
+  expect missing(receiver) == [] and receiver.give_up() == []
+  expect_themselves(edit receiver, [10])
+}
+
+test "skipped messages take no room" {
+  var receiver = Receiver.new(counter(), 3)
+  expect_themselves(edit receiver, [0])
+  expect receiver.skip_through(4) == []
+  expect_nothing(edit receiver, [3, 4, 2, 6, 7, 8])
+  expect missing(receiver) == [(5, 1)]
+  expect receiver.receive(sent(5)) == records([5, 6, 7, 8])
+  expect receiver.receive(sent(4)) fails :too_old
+}
+
+test "a skip that wraps, and a long one" {
+  var writer = Writer.new(counter(), 5, largest - 1), receiver = Receiver.new(counter(), 10)
+  messages = List.filled_by(7, n => writer.write([:int(1000 + n)]))
+  expect receiver.receive(messages[0]) == [holding(largest - 1, 1000)]
+  expect receiver.receive(messages[5]) == [] and receiver.receive(messages[6]) == []
+  expect missing(receiver) == [(largest, 4)]
+  expect receiver.skip_through(2) == [holding(3, 1005), holding(4, 1006)]
+  expect receiver.receive(reset_at(1_000_000_000_000, 7, counter())) == []
+  expect receiver.skip_through(999_999_999_999) == [holding(1_000_000_000_000, 7)]
+  expect missing(receiver) == []
+}
+
+test "a skip after a clash" {
+  var receiver = Receiver.new(counter(), 10)
+  expect_themselves(edit receiver, [0])
+  expect_nothing(edit receiver, [5])
+  expect receiver.receive(stream(5000)[0]) fails :clash
+  expect receiver.skip_through(4) == []
+  expect receiver.receive(sent(5)) fails :clash
+}
+
+test "a skip through a held number returns it, if a held reset leads to it" {
+  var receiver = Receiver.new(counter(), 10)
+  expect_themselves(edit receiver, [0])
+  expect_nothing(edit receiver, [5, 6, 7, 10])
+  expect receiver.skip_through(each(5, 6, 7)) == records([5, 6, 7])
+  expect missing(receiver) == [(8, 2)]
+  expect_themselves(edit receiver, [8])
+}
+
+// This test and the next two are the cases behind the open question in NOTES.md.
+test "a skip carries on over held messages that can't be read, to a reset" {
+  var receiver = Receiver.new(counter(), 10)
+  expect_themselves(edit receiver, [0, 1])
+  expect_nothing(edit receiver, [3, 4, 5, 6, 10])
+  expect receiver.skip_through(2) == records([5, 6])
+  expect missing(receiver) == [(7, 3)]
+}
+
+test "a skip waits at a gap before the next reset, which might be a reset itself" {
+  var receiver = Receiver.new(counter(), 10)
+  expect_themselves(edit receiver, [0, 1])
+  expect_nothing(edit receiver, [3, 5, 6])
+  expect receiver.skip_through(2) == [] and missing(receiver) == [(4, 1)]
+
+  var other = copy receiver
+  expect receiver.receive(sent(4)) == records([5, 6])
+  expect other.receive(reset_at(4, 1004, counter())) == records([4, 5, 6])
+}
+
+test "messages that a skip makes unreadable take no room, and aren't missing" {
+  var receiver = Receiver.new(counter(), 1)
+  expect_themselves(edit receiver, [0])
+  expect receiver.skip_through(1) == []
+  expect_nothing(edit receiver, [2, 3, 6, 2])
+  expect missing(receiver) == [(4, 2)]
+  expect_nothing(edit receiver, [4])
+  expect receiver.receive(sent(5)) == records([5, 6])
+}
+
+test "a skipped number can be damaged, but can't clash" {
+  var receiver = Receiver.new(counter(), 10)
+  expect_themselves(edit receiver, [0])
+  expect_nothing(edit receiver, [3])
+  expect receiver.skip_through(4) == []
+  for n in [1, 3] {
+    expect receiver.receive(sent(n) + [0]) fails :trailing_bytes
+    expect receiver.receive(reset_at(n, 7, counter())) == []
+  }
+
+  expect receiver.receive(stream(5000)[0]) fails :clash
+}
+
+test "a skipped number has no turn, in which a bad ending would be seen" {
+  schema = Schema.new([Field { name: "path", kind: :text, rule: :ending }])
+  var writer = Writer.new(schema), receiver = Receiver.new(schema, 3)
+  drops_nine: List<u8> = [1, 2, 10, 0]  // This is numbered 1.
+  expect receiver.receive(writer.write([:text("/")])).size == 1
+  expect receiver.receive(drops_nine) fails :ending_too_long
+  expect receiver.skip_through(1) == [] and receiver.receive(drops_nine) == []
+}
+
+test "a skip doesn't move the end of what's ahead" {
+  half = 1 << 62
+  var receiver = Receiver.new(counter(), 10)
+  expect_themselves(edit receiver, [0])
+  expect receiver.skip_through(half) == []
+  expect_themselves(edit receiver, [1])
+  expect receiver.skip_through(half - 1) == []
+  expect receiver.receive(reset_at(half + 1, 7, counter())) fails :too_old
+  expect receiver.receive(reset_at(half, 7, counter())) == [holding(half, 7)]
+}
+
+test "a skipped number can be used again once the numbers wrap around to it" {
+  var receiver = Receiver.new(counter(), 10)
+  expect_themselves(edit receiver, [0])
+  expect receiver.skip_through(4) == []
+  for sequence in [1 << 61, 2 << 61, 3 << 61, 0] {
+    expect receiver.receive(reset_at(sequence, 1000, counter())) == []
+    expect receiver.give_up() == [holding(sequence, 1000)]
+  }
+
+  expect_themselves(edit receiver, [1, 2, 3, 4])
 }
