@@ -19,6 +19,7 @@ type Model {
   reader: Reader,         // It has read just the returned messages, so its number is the last's.
   held: List<Sent> = [],  // The one held longest comes first.
   returned: List<Sent> = [],
+  skipped: Int = 0,  // How many of the numbers after the last are skipped.
   has_clashed: Bool = false,
 }
 
@@ -31,8 +32,16 @@ fn Model.is_ahead(self, sequence: Int) -> Bool {
   1 <= steps(last, sequence) <= 2.pow(62) - 1
 }
 
+fn Model.distance(self, sequence: Int) -> Int {
+  steps(@reader.sequence else panic("there's a last"), sequence)
+}
+
+fn Model.is_skipped(self, sequence: Int) -> Bool {
+  @reader.sequence is some(last) and 1 <= steps(last, sequence) <= @skipped
+}
+
 fn Model.is_next(self, sent: Sent) -> Bool {
-  @reader.sequence is some(last) and steps(last, sent.sequence) == 1
+  @reader.sequence is some(last) and steps(last, sent.sequence) == 1 and @skipped == 0
 }
 
 fn Model.damage_in(self, sent: Sent) -> Damaged? {
@@ -57,12 +66,13 @@ fn Model.receive(edit self, sent: Sent) -> Outcome {
     return :refused(:clash)
   }
 
-  if is_passed or known.size > 0 { return :records([]) }
+  if is_passed or @is_skipped(sent.sequence) or known.size > 0 { return :records([]) }
   if (sent.is_reset and @reader.sequence is none) or @is_next(sent) {
     return :records(@release(sent))
   }
 
   @held.push(sent)
+  if @skipped > 0 and @distance(sent.sequence) == @skipped + 1 { return :records(@carry_on()) }
   if @held.size > @window {
     if @nearest_reset() is some(reset) { return :records(@release(reset)) }
     _ = @held.remove(0)
@@ -83,6 +93,7 @@ fn Model.release(edit self, sent: Sent) -> List<Numbered> {
   }
 
   record = (@reader.read(sent.bytes) catch _ { none }) else panic("it's sound, and in its turn")
+  @skipped = 0
   @held = @held.filter(other => @is_ahead(other.sequence))
   @returned = (@returned + [sent]).filter(other => {
     not @is_ahead(other.sequence) and steps(other.sequence, sent.sequence) <= @window
@@ -99,9 +110,29 @@ fn Model.give_up(edit self) -> List<Numbered> {
   released + @give_up()
 }
 
+fn Model.skip_through(edit self, sequence: Sequence) -> List<Numbered> {
+  if @has_clashed or @reader.sequence is none { return [] }
+  if not @is_ahead(sequence) or @is_skipped(sequence) { return [] }
+
+  if @nearest_reset() is some(reset) and @distance(reset.sequence) <= @distance(sequence) {
+    released = @release(reset)
+    return released + @skip_through(sequence)
+  }
+
+  @skipped = @distance(sequence)
+  @held = @held.filter(sent => not @is_skipped(sent.sequence))
+  @carry_on()
+}
+
+// What directly follows a skipped number is released if it's a reset, and otherwise skipped.
+fn Model.carry_on(edit self) -> List<Numbered> {
+  next = copy (@held.first_where(sent => @distance(sent.sequence) == @skipped + 1) else return [])
+  if next.is_reset { @release(next) } else { @skip_through(next.sequence) }
+}
+
 fn Model.missing(self) -> List<Run> {
   last = @reader.sequence else return []
-  var runs = List<Run>(), next = 1
+  var runs = List<Run>(), next = @skipped + 1
   for distance in @held.map(sent => steps(last, sent.sequence)).sorted() {
     if distance > next {
       runs.push(Run { first: plus(last, next), count: distance - next })
@@ -160,7 +191,7 @@ fn outcome(edit receiver: Receiver, bytes: [u8]) -> Outcome {
 
 test "a receiver agrees with the model after every call" (seed: u64) {
   var rng = random.new(seed)
-  window = each(1, 2, 3, 7, Int.max_value())
+  (window, does_skip) = (each(1, 2, 3, 7, Int.max_value()), each(false, true))
   half = 1 << 62
   first = plus([0, half][rng.below(2)], -rng.below(20))
 
@@ -173,6 +204,13 @@ test "a receiver agrees with the model after every call" (seed: u64) {
   var model = Model { window, reader: Reader.new(paths()) }
   for time in 0..90 {
     if rng.below(25) == 0 { expect receiver.give_up() == model.give_up() }
+    if does_skip and rng.below(8) == 0 {
+      // Most skips end near the first writer's messages, and the rest near the second's.
+      start = if rng.below(10) == 0 { plus(first, offset) } else { first }
+      through = plus(start, time / 3 + rng.below(spread + 4) - 3)
+      expect receiver.skip_through(through) == model.skip_through(through)
+      expect receiver.missing() == model.missing()
+    }
 
     sound = writers[if rng.below(30) < second_share { 1 } else { 0 }][time / 3 + rng.below(spread)]
     sent = if rng.below(12) == 0 { spoiled(edit rng, sound) } else { sound }

@@ -9,7 +9,7 @@ type Interval = Int where 1 <= it <= 9
 type SmallWindow = Int where 1 <= it <= 6
 
 // What happens next. A message is picked by how far it is from the one that's due.
-type Step = deliver(i8) | cut(i8, u8) | lose | give_up
+type Step = deliver(i8) | cut(i8, u8) | lose | give_up | skip(i8)
 
 data Stream { schema: Schema, messages: List<List<u8>>, records: List<Numbered> }
 
@@ -48,6 +48,11 @@ test "records are exact and in order, and only a reset follows a gap" (
       }
       :lose => {}
       :give_up => returned += receiver.give_up()
+      :skip(offset) => {
+        returned += receiver.skip_through(
+          records[(due + offset % 8).floor_mod(steps.size)].sequence
+        )
+      }
     }
   }
 
@@ -93,6 +98,40 @@ test "every order that the window allows gives every record from the first reset
 
     expect returned == records[first_reset..] and receiver.missing() == []
   }
+}
+
+// The caller asks for what's missing, and skips a number once the sender says that it's gone.
+test "skipping what's gone loses only the records that depend on it" (
+  seed: u64,
+  interval: Interval,
+) {
+  var rng = random.new(seed)
+  Stream { schema, messages, records } = stream(edit rng, 3, interval, 30)
+  is_gone = List.filled_by(30, n => 0 < n < 29 and rng.below(6) == 0)
+  var receiver = Receiver.new(schema, window: 30), returned = List<Numbered>()
+  for n in 0..30 {
+    is_late = 0 < n < 29 and rng.below(3) == 0
+    if not is_gone[n] and not is_late { returned += receiver.receive(messages[n]) }
+  }
+
+  var asked = Set<Int>()
+  while receiver.missing().first() is some(run) {
+    n = records.find_where(numbered => numbered.sequence == run.first) else panic("it was written")
+    expect not asked.has(n)
+    asked.add(n)
+    returned += if is_gone[n] {
+      receiver.skip_through(run.first)
+    } else {
+      receiver.receive(messages[n])
+    }
+  }
+
+  var readable = List<Numbered>()
+  for n, numbered in records {
+    if not is_gone[n - n % interval..n + 1].has(true) { readable.push(numbered) }
+  }
+
+  expect returned == readable
 }
 
 test "messages with any bytes changed never crash a receiver" (
