@@ -42,7 +42,7 @@ fn Tally.add(edit self, released: [Numbered]) {
 
 // What the caller does after each message. Asking takes time for each run that's returned, so it's
 // only tried where those are few.
-type Habit = wait | ask | give_up
+type Habit = wait | ask | give_up | skip_first_gap
 
 fn run(name: Str, messages: [List<u8>], order: [Int], habit: Habit, expected: Int) {
   var receiver = Receiver.new(schema(), window), tally = Tally {}
@@ -53,6 +53,9 @@ fn run(name: Str, messages: [List<u8>], order: [Int], habit: Habit, expected: In
       :wait => {}
       :ask => if receiver.missing().size > 2 { panic("{name}: too many runs are missing") }
       :give_up => tally.add(receiver.give_up())
+      :skip_first_gap => if receiver.missing().first() is some(gap) {
+        tally.add(receiver.skip_through(gap.first))
+      }
     }
 
     // Each takes a second or two. The rest allows for a busy machine.
@@ -69,6 +72,41 @@ fn in_blocks(rearrange: fn(edit [Int])) -> List<Int> {
   var order = List.filled_by(count, n => n)
   for start in 1..count by window { rearrange(edit order[start..min(start + window, count)]) }
   order
+}
+
+// A window of messages is held far ahead. Skipping a trillion numbers a million times has to be
+// quick, and leave them alone until the last skip reaches them.
+fn skip_far() {
+  trillion = 1_000_000_000_000
+  far = (count + 1) * trillion + 1
+  var near_writer = Writer.new(schema()), far_writer = Writer.new(schema(), first_sequence: far)
+  var receiver = Receiver.new(schema(), window)
+  _ = receiver.receive(near_writer.write(record(0)))
+  for n in 0..window { _ = receiver.receive(far_writer.write(record(n))) }
+
+  start = Clock.monotonic()
+  for n in 1..=count {
+    if receiver.skip_through(n * trillion).size > 0 { panic("long skips: a gap was abandoned") }
+    if Clock.monotonic() - start > 60s { panic("long skips: too slow") }
+  }
+
+  if receiver.skip_through(far - 1).size != window { panic("long skips: records were lost") }
+  Console.print("long skips: {Clock.monotonic() - start}")
+}
+
+// With every other message held, each skip drops one and leaves the rest.
+fn skip_each_gap(messages: [List<u8>]) {
+  var receiver = Receiver.new(schema(), window)
+  for n in 0..=window { _ = receiver.receive(messages[2 * n]) }
+
+  start = Clock.monotonic()
+  for n in 0..window {
+    if receiver.skip_through(first + 2 * n + 1).size > 0 { panic("short skips: there's no reset") }
+    if Clock.monotonic() - start > 60s { panic("short skips: too slow") }
+  }
+
+  if receiver.missing().size > 0 { panic("short skips: something is still missing") }
+  Console.print("short skips: {Clock.monotonic() - start}")
 }
 
 fn main() {
@@ -104,4 +142,9 @@ fn main() {
     :wait,
     count / 2 + window + 1,
   )
+
+  run("skipping every other reset", all_resets, evens, :skip_first_gap, count / 2)
+  run("a skip that no reset follows", one_reset, [0] + in_order[2..], :skip_first_gap, 1)
+  skip_far()
+  skip_each_gap(one_reset)
 }
