@@ -15,9 +15,10 @@ pub type Event =
   | whole(Size)            // The message with this index arrives.
   | cut_short(Size, Size)  // The same, with at most this many bytes, and at least one missing.
   | give_up
+  | skip_through(Sequence)
 
 // One writer writes the entries, and then the events happen to a new receiver. They may start late,
-// skip, repeat and go back.
+// jump ahead, repeat and go back.
 //
 // - Each record that's returned is exactly the one written, and later than the one before it. If it
 //   isn't the very next, it's a reset.
@@ -55,6 +56,7 @@ pub fn records_are_exact_and_in_order(
         return false
       }
       :give_up => receiver.give_up()
+      :skip_through(sequence) => receiver.skip_through(sequence)
     }
 
     spec start = due
@@ -100,7 +102,7 @@ pub fn every_record_is_returned(
       receiver.holds(k, stream) == (k >= due and arrivals[..time].has(k))
     }
 
-    invariant not receiver.holds(due, stream)
+    invariant not receiver.holds(due, stream) and not receiver.is_skipping()
     invariant every k in 0..entries.size {
       if receiver.holds(k, stream) and stream.sent[k].is_reset { has_reset_arrived }
     }

@@ -20,6 +20,8 @@ test "the law of order applies to a real stream" {
     :give_up,
     :whole(0),
     :whole(6),
+    :whole(8),
+    :skip_through(6),
   ]
   expect records_are_exact_and_in_order(counter(), 3, Int.max_value(), entries(), 2, events)
 }

@@ -22,6 +22,15 @@ pub type Receiver {
   claim every sequence: Sequence {
     @held.get(sequence) is none or message.is_ahead(sequence, @last?.sequence)
   }
+  claim every sequence: Sequence {
+    @held.get(sequence) is none or message.is_ahead(sequence, @skipped)
+  }
+  claim if @skipped is some(skipped) {
+    @last is some(last) and message.is_ahead(skipped, last.sequence)
+  }
+  claim if @has_clashed {
+    @last is none and every sequence: Sequence { @held.get(sequence) is none }
+  }
   claim every pub method {
     if (old @held).count() <= old @window { @held.count() <= @window }
   }
@@ -42,7 +51,7 @@ BadSequence is Shown {
 
 // A new receiver holds messages until a reset comes, so it can join a stream at any point.
 pub fn Receiver.new(take schema: Schema, window: Window) -> Receiver {
-  claim result.held.count() == 0
+  claim result.held.count() == 0 and not result.is_skipping()
 
   Receiver {
     schema,
@@ -63,6 +72,7 @@ pub fn Receiver.receive(edit self, bytes: [u8]) -> List<Numbered> fails Damaged 
   claim if fails and not @has_clashed { identical(self, old self) }
   claim if @has_clashed or old @has_clashed { fails BadSequence.clash }
   claim if fails BadSequence.clash { @has_clashed }
+  claim if @is_skipping() { (old self).is_skipping() }
   claim every stream: Stream, n: Size {
     if (old self).is_reading(stream) and stream.has_cut(n, bytes) {
       fails Damaged and identical(self, old self)
@@ -86,7 +96,8 @@ pub fn Receiver.receive(edit self, bytes: [u8]) -> List<Numbered> fails Damaged 
         and (old self).is_reading(stream)
         and n < stream.sent.size
         and bytes == stream.sent[n].bytes
-        and (old self).has_room_for(n, stream) {
+        and (old self).has_room_for(n, stream)
+        and not (old self).is_skipping() {
       @lost_nothing(n, result, old self, stream)
     }
   }
@@ -134,6 +145,7 @@ pub fn Receiver.give_up(edit self) -> List<Numbered> {
   claim never panics except [held.out_of_room]
   claim terminates
   claim @has_clashed == old @has_clashed
+  claim if @is_skipping() { (old self).is_skipping() }
   claim every stream: Stream {
     if (old self).is_reading(stream) { @has_returned(result, old self, stream) }
   }
@@ -152,11 +164,25 @@ pub fn Receiver.give_up(edit self) -> List<Numbered> {
 // records that this releases. It goes on from each held reset among them, skips the rest, and still
 // waits at later gaps. It does nothing before the first record, or after a clash.
 pub fn Receiver.skip_through(edit self, sequence: Sequence) -> List<Numbered> {
+  claim never panics except [held.out_of_room]
+  claim terminates
+  claim @has_clashed == old @has_clashed
+  claim if old @has_clashed or old @last is none or not (old self).awaits(sequence) {
+    result.is_empty() and identical(self, old self)
+  }
+
+  claim every stream: Stream {
+    if (old self).is_reading(stream) { @has_returned(result, old self, stream) }
+  }
+
   // A clash leaves no last record.
   if @last is none or not @awaits(sequence) { return [] }
 
   var released = List<Numbered>()
   while @nearest_reset() is some(reset) and not message.is_ahead(reset, sequence) {
+    decreases @held.count()
+    invariant @last is not none
+
     released += @release_from(reset)
   }
 
@@ -189,7 +215,21 @@ fn Receiver.nearest_reset(self) -> Sequence? { @held.nearest_reset(try @last?.se
 // Goes through the held messages that directly follow the skipped numbers. Those before a reset can
 // never be read, so they're skipped too.
 fn Receiver.carry_on(edit self) -> List<Numbered> {
+  claim if old @skipped is some(skipped)
+      and (old @held).get(message.next_sequence(skipped)) is not none {
+    @held.count() < (old @held).count()
+  }
+
+  claim @held.count() <= (old @held).count()
+  claim @window == old @window and @has_clashed == old @has_clashed
+  claim every stream: Stream {
+    if (old self).is_reading(stream) { @has_returned(result, old self, stream) }
+  }
+
   while @skipped is some(skipped) {
+    decreases @held.count()
+    invariant identical(self, old self) or @held.count() < (old @held).count()
+
     next = message.next_sequence(skipped)
     if @nearest_reset() == next { return @release_from(next) }
     if @held.remove(next) is none { break }
@@ -204,6 +244,8 @@ fn Receiver.release_from(edit self, first: Sequence) -> List<Numbered> {
   claim if (old @held).get(first) is not none { @held.count() < (old @held).count() }
   claim @held.count() <= (old @held).count()
   claim @window == old @window and @has_clashed == old @has_clashed
+  claim @skipped == if result.is_empty() { old @skipped } else { none }
+  claim if old @last is not none { @last is not none }
   claim every stream: Stream {
     if (old self).is_reading(stream) { @has_returned(result, old self, stream) }
   }
@@ -252,6 +294,8 @@ fn Receiver.release(edit self, sequence: Sequence) -> Numbered? {
   }
 
   claim @window == old @window and @has_clashed == old @has_clashed
+  claim @skipped == if result is none { old @skipped } else { none }
+  claim if old @last is not none { @last is not none }
   claim every stream: Stream {
     if (old self).is_reading(stream) {
       (n, due) = (stream.index(sequence), (old self).position(stream))
@@ -292,6 +336,8 @@ fn Receiver.release(edit self, sequence: Sequence) -> Numbered? {
 }
 
 // ## Terms for the claims
+
+internal spec fn Receiver.is_skipping(self) -> Bool { @skipped is not none }
 
 // Whether all that the receiver knows came from this stream.
 internal spec fn Receiver.is_reading(self, stream: Stream) -> Bool {
