@@ -22,6 +22,9 @@ internal type Held {
   claim every entry in @by_arrival.entries() {
     entry.key < @next_arrival and @messages.get(entry.value)?.arrival == entry.key
   }
+  claim every edge: Sequence {
+    @edges.has(edge) == (@messages.has(edge) != @messages.has(previous(edge)))
+  }
 
 data Waiting { bytes: List<u8>, arrival: Int }
 
@@ -106,11 +109,32 @@ internal fn Held.nearest_reset(self, last: Sequence) -> Sequence? {
 // The runs that aren't held, from just after `last` up to the furthest that is. Neither `last` nor
 // the number after it may be held.
 internal fn Held.gaps_after(self, last: Sequence) -> List<Run> {
-  before_wrap = @edges.iter().greater_than(last).map((edge, _) => edge)
-  after_wrap = @edges.iter().at_most(last).map((edge, _) => edge)
+  spec start = message.next_sequence(last)
+
+  // No run goes further than the held messages do.
+  claim every limit: Int {
+    if @is_within(limit, start) {
+      every run in result { message.steps_between(start, run.first) + run.count <= limit }
+    }
+  }
+
+  edges = keys_after(@edges, last)
+  prove every edge in edges, limit: Int {
+    if @is_within(limit, start) { message.steps_between(start, edge) <= limit }
+  }
 
   var gaps = List<Run>(), first = message.next_sequence(last)
-  for i, edge in before_wrap + after_wrap {
+  for i, edge in edges {
+    invariant every j in i..edges.size {
+      message.steps_between(start, first) <= message.steps_between(start, edges[j])
+    }
+
+    invariant every limit: Int {
+      if @is_within(limit, start) {
+        every run in gaps { message.steps_between(start, run.first) + run.count <= limit }
+      }
+    }
+
     if i % 2 == 0 {
       gaps.push(Run { first, count: message.steps_between(first, edge) })
     } else {
@@ -124,6 +148,12 @@ internal fn Held.gaps_after(self, last: Sequence) -> List<Run> {
 // Adding or removing a message makes an edge on each side of it, or removes the one that was there.
 fn flip_edges(edit edges: SortedMap<Sequence, ()>, sequence: Sequence) {
   claim if (old edges).is_valid() { edges.is_valid() }
+  claim if (old edges).is_valid() {
+    every edge: Sequence {
+      edges.has(edge)
+        == ((old edges).has(edge) != (edge == sequence or edge == message.next_sequence(sequence)))
+    }
+  }
 
   for edge in [sequence, message.next_sequence(sequence)] {
     if edges.remove(edge) is none { put(edit edges, edge, ()) }
@@ -146,6 +176,31 @@ fn nearest<V>(map: SortedMap<Sequence, V>, start: Sequence) -> Sequence? {
   (later.next() else map.first())?.key
 }
 
+// All the keys, in the order that they come after `last`.
+fn keys_after(map: SortedMap<Sequence, ()>, last: Sequence) -> List<Sequence> {
+  proved require map.is_valid()
+
+  spec start = message.next_sequence(last)
+
+  claim every key in result { map.has(key) }
+  claim every i in 0..result.size, j in i..result.size {
+    message.steps_between(start, result[i]) <= message.steps_between(start, result[j])
+  }
+
+  proof map.is_ascending_when_valid()
+  spec high = map.iter().greater_than(last).entries()
+  spec low = map.iter().at_most(last).entries()
+  prove every i in 0..high.size, j in i..high.size { high[i].key <= high[j].key }
+  prove every i in 0..low.size, j in i..low.size { low[i].key <= low[j].key }
+  before_wrap = map.iter().greater_than(last).map((key, _) => key)
+  after_wrap = map.iter().at_most(last).map((key, _) => key)
+  prove before_wrap.size == high.size
+    and every i, key in before_wrap { key == high[i].key and key > last }
+  prove after_wrap.size == low.size
+    and every i, key in after_wrap { key == low[i].key and key <= last }
+  before_wrap + after_wrap
+}
+
 // A SortedMap would panic at this size anyway. Testing it here gives that panic a name, so that the
 // receiver can claim to have no other.
 fn put<K: Key + Ordered, V>(edit map: SortedMap<K, V>, take key: K, take value: V) {
@@ -166,6 +221,21 @@ internal fn out_of_room() -> never {
 }
 
 // ## Terms for the claims
+
+internal spec fn Run.has(self, sequence: Sequence) -> Bool {
+  message.steps_between(@first, sequence) < @count
+}
+
+spec fn previous(sequence: Sequence) -> Sequence {
+  if sequence == 0 { Int.max_value() } else { sequence - 1 }
+}
+
+// Whether every held message is among the `count` numbers from `start` on.
+internal spec fn Held.is_within(self, count: Int, start: Sequence) -> Bool {
+  every sequence: Sequence {
+    @get(sequence) is none or message.steps_between(start, sequence) < count
+  }
+}
 
 internal spec fn Held.sequences(self) -> List<Sequence> {
   claim result.size == @count() by { @messages.size_counts_entries() }

@@ -23,6 +23,7 @@ pub type Event =
 // - Each record that's returned is exactly the one written, and later than the one before it. If it
 //   isn't the very next, it's a reset.
 // - A message that's cut short fails. A whole one only fails if it's too old, so never as a clash.
+// - A number that was skipped while it was ahead is never returned or missing afterward.
 pub fn records_are_exact_and_in_order(
   schema: Schema,
   reset_every: ResetInterval,
@@ -40,9 +41,12 @@ pub fn records_are_exact_and_in_order(
 
   stream = write_all(schema, reset_every, first, entries)
   var receiver = Receiver.new(schema, window), due = 0
+  var skipped = 0  // How many messages come up to and including the furthest that was skipped.
   for event in events {
     invariant receiver.is_reading(stream) and receiver.position(stream) == due
-    invariant receiver.window == window
+    invariant receiver.window == window and skipped <= receiver.first_awaited(stream)
+
+    if is_any_missing(receiver, skipped, first) { return false }
 
     released: List<Numbered> = match event {
       :whole(n) => receiver.receive(stream.sent[n].bytes) catch BadSequence.too_old {
@@ -66,11 +70,17 @@ pub fn records_are_exact_and_in_order(
       n = index_of(numbered.sequence, first)
       if n >= entries.size or numbered.record != entries[n].record { return false }
       if n < due or (n > due and not stream.sent[n].is_reset) { return false }
+      if n < skipped { return false }
       due = n + 1
+    }
+
+    if event is :skip_through(sequence) and due > 0 {
+      n = index_of(sequence, first)
+      if n >= due and n - due < (1 << 62) - 1 { skipped = max(skipped, n + 1) }
     }
   }
 
-  true
+  not is_any_missing(receiver, skipped, first)
 }
 
 // One writer writes the entries, and each message reaches a new receiver whole, once or more, in
@@ -149,6 +159,25 @@ pub spec fn overtakers(n: Int, arrived: [Size], count: Int) -> List<Int> {
 // How many messages came before the one with this number.
 fn index_of(sequence: Sequence, first: Sequence) -> Int {
   Int((i128(sequence) - first).floor_mod(i128(1) << 63))
+}
+
+// Whether a missing run starts among the first `count` messages, or wraps around to them.
+fn is_any_missing(receiver: Receiver, count: Int, first: Sequence) -> Bool {
+  claim every stream: Stream {
+    if receiver.is_reading(stream)
+        and stream.first == first
+        and count <= receiver.first_awaited(stream) {
+      not result
+    }
+  }
+
+  for run in receiver.missing() {
+    n = index_of(run.first, first)
+    if run.count > 0 and n < count { return true }
+    if count > 0 and i128(n) + run.count > i128(1) << 63 { return true }
+  }
+
+  false
 }
 
 // Resets are counted here from the requirements, and not asked of the writer.

@@ -70,6 +70,7 @@ pub fn Receiver.receive(edit self, bytes: [u8]) -> List<Numbered> fails Damaged 
   claim never panics except [held.out_of_room]
   claim terminates
   claim if fails and not @has_clashed { identical(self, old self) }
+  claim @window == old @window
   claim if @has_clashed or old @has_clashed { fails BadSequence.clash }
   claim if fails BadSequence.clash { @has_clashed }
   claim if @is_skipping() { (old self).is_skipping() }
@@ -144,7 +145,7 @@ pub fn Receiver.receive(edit self, bytes: [u8]) -> List<Numbered> fails Damaged 
 pub fn Receiver.give_up(edit self) -> List<Numbered> {
   claim never panics except [held.out_of_room]
   claim terminates
-  claim @has_clashed == old @has_clashed
+  claim @window == old @window and @has_clashed == old @has_clashed
   claim if @is_skipping() { (old self).is_skipping() }
   claim every stream: Stream {
     if (old self).is_reading(stream) { @has_returned(result, old self, stream) }
@@ -166,13 +167,21 @@ pub fn Receiver.give_up(edit self) -> List<Numbered> {
 pub fn Receiver.skip_through(edit self, sequence: Sequence) -> List<Numbered> {
   claim never panics except [held.out_of_room]
   claim terminates
-  claim @has_clashed == old @has_clashed
+  claim @window == old @window and @has_clashed == old @has_clashed
   claim if old @has_clashed or old @last is none or not (old self).awaits(sequence) {
     result.is_empty() and identical(self, old self)
   }
 
   claim every stream: Stream {
     if (old self).is_reading(stream) { @has_returned(result, old self, stream) }
+  }
+
+  claim every stream: Stream {
+    if (old self).is_reading(stream)
+        and old @last is some(last)
+        and message.is_ahead(sequence, last.sequence) {
+      @first_awaited(stream) > stream.index(sequence)
+    }
   }
 
   // A clash leaves no last record.
@@ -200,6 +209,17 @@ pub fn Receiver.skip_through(edit self, sequence: Sequence) -> List<Numbered> {
 pub fn Receiver.missing(self) -> List<Run> {
   claim never panics
   claim terminates
+  claim every run in result, sequence: Sequence {
+    if run.has(sequence) { @awaits(sequence) }
+  }
+
+  prove if @last is some(last) {
+    through = @skipped else last.sequence
+    @held.is_within(
+      (1 << 62) - 1 - message.steps_between(last.sequence, through),
+      message.next_sequence(through),
+    )
+  }
 
   if @last is some(last) { @held.gaps_after(@skipped else last.sequence) } else { [] }
 }
@@ -304,6 +324,7 @@ fn Receiver.release(edit self, sequence: Sequence) -> Numbered? {
           numbered.sequence == sequence
             and stream.has_record(sequence, numbered.record)
             and (n == due or (n > due and stream.sent[n].is_reset))
+            and n >= (old self).first_awaited(stream)
             and @position(stream) == n + 1
         } else {
           @position(stream) == due
@@ -358,8 +379,14 @@ internal spec fn Receiver.position(self, stream: Stream) -> Int {
   if @last is some(last) { stream.index(last.sequence) + 1 } else { 0 }
 }
 
+// The index of the first message that's neither passed nor skipped.
+internal spec fn Receiver.first_awaited(self, stream: Stream) -> Int {
+  if @skipped is some(skipped) { stream.index(skipped) + 1 } else { @position(stream) }
+}
+
 // Whether these records lead from where `before` was to where this receiver is. Each is one that
-// was written, and comes directly after the one before it, or else is a later reset.
+// was written and not skipped, and comes directly after the one before it, or else is a later
+// reset. No skip is undone.
 internal spec fn Receiver.has_returned(
   self,
   records: [Numbered],
@@ -369,9 +396,11 @@ internal spec fn Receiver.has_returned(
   start = before.position(stream)
   @is_reading(stream)
     and @position(stream) == position_after(records, records.size, start, stream)
+    and @first_awaited(stream) >= before.first_awaited(stream)
     and every i, numbered in records {
       (n, due) = (stream.index(numbered.sequence), position_after(records, i, start, stream))
       stream.has_record(numbered.sequence, numbered.record)
+        and n >= before.first_awaited(stream)
         and (n == due or (n > due and stream.sent[n].is_reset))
     }
 }
