@@ -184,6 +184,12 @@ pub fn Receiver.skip_through(edit self, sequence: Sequence) -> List<Numbered> {
     }
   }
 
+  claim every stream: Stream, gap: Size {
+    if (old self).has_gap(gap, stream) and stream.index(sequence) < gap {
+      @waits_at(gap, old self, stream)
+    }
+  }
+
   // A clash leaves no last record.
   if @last is none or not @awaits(sequence) { return [] }
 
@@ -191,6 +197,11 @@ pub fn Receiver.skip_through(edit self, sequence: Sequence) -> List<Numbered> {
   while @nearest_reset() is some(reset) and not message.is_ahead(reset, sequence) {
     decreases @held.count()
     invariant @last is not none
+    invariant every stream: Stream, gap: Size {
+      if (old self).has_gap(gap, stream) and stream.index(sequence) < gap {
+        @waits_at(gap, old self, stream)
+      }
+    }
 
     released += @release_from(reset)
   }
@@ -246,8 +257,16 @@ fn Receiver.carry_on(edit self) -> List<Numbered> {
     if (old self).is_reading(stream) { @has_returned(result, old self, stream) }
   }
 
+  claim every stream: Stream, gap: Size {
+    if (old self).has_gap(gap, stream) { @waits_at(gap, old self, stream) }
+  }
+
   while @skipped is some(skipped) {
     decreases @held.count()
+    invariant every stream: Stream, gap: Size {
+      if (old self).has_gap(gap, stream) { @waits_at(gap, old self, stream) }
+    }
+
     invariant identical(self, old self) or @held.count() < (old @held).count()
 
     next = message.next_sequence(skipped)
@@ -278,9 +297,21 @@ fn Receiver.release_from(edit self, first: Sequence) -> List<Numbered> {
     }
   }
 
+  claim every stream: Stream, gap: Size {
+    if (old self).has_gap(gap, stream) and stream.index(first) <= gap {
+      @waits_at(gap, old self, stream)
+    }
+  }
+
   var released = List<Numbered>(), sequence = first
   loop {
     decreases @held.count()
+    invariant every stream: Stream, gap: Size {
+      if (old self).has_gap(gap, stream) and stream.index(first) <= gap {
+        stream.index(sequence) <= gap and @waits_at(gap, old self, stream)
+      }
+    }
+
     invariant if released.is_empty() {
       sequence == first and identical(self, old self)
     } else {
@@ -419,6 +450,17 @@ internal spec fn position_after(
 // Whether message n is held.
 internal spec fn Receiver.holds(self, n: Int, stream: Stream) -> Bool {
   0 <= n < stream.sent.size and @held.get(stream.sequence(n)) is not none
+}
+
+// Whether message n is neither passed, skipped nor held.
+spec fn Receiver.has_gap(self, n: Int, stream: Stream) -> Bool {
+  @is_reading(stream) and @first_awaited(stream) <= n < stream.sent.size and not @holds(n, stream)
+}
+
+// Whether that's still a gap, and just the same messages are held after it as `before` held.
+spec fn Receiver.waits_at(self, gap: Int, before: Receiver, stream: Stream) -> Bool {
+  @has_gap(gap, stream)
+    and every k in gap..stream.sent.size { @holds(k, stream) == before.holds(k, stream) }
 }
 
 spec fn Receiver.can_release(self, sequence: Sequence, stream: Stream) -> Bool {
