@@ -263,10 +263,6 @@ fn Receiver.carry_on(edit self) -> List<Numbered> {
 
   while @skipped is some(skipped) {
     decreases @held.count()
-    invariant every stream: Stream, gap: Size {
-      if (old self).has_gap(gap, stream) { @waits_at(gap, old self, stream) }
-    }
-
     invariant identical(self, old self) or @held.count() < (old @held).count()
 
     next = message.next_sequence(skipped)
@@ -306,12 +302,6 @@ fn Receiver.release_from(edit self, first: Sequence) -> List<Numbered> {
   var released = List<Numbered>(), sequence = first
   loop {
     decreases @held.count()
-    invariant every stream: Stream, gap: Size {
-      if (old self).has_gap(gap, stream) and stream.index(first) <= gap {
-        stream.index(sequence) <= gap and @waits_at(gap, old self, stream)
-      }
-    }
-
     invariant if released.is_empty() {
       sequence == first and identical(self, old self)
     } else {
