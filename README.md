@@ -98,8 +98,9 @@ first row that fits a message applies.
 | Damaged, or another schema's reset | It fails as for a reader, and changes nothing, so another copy can take its place. |
 | Passed, and more than a window before the last | It fails with `:too_old`, and changes nothing. |
 | A number that's held or was returned, with other bytes | It fails with `:clash`, since the writer has probably restarted. All that's held is dropped, and every later message fails with `:clash`, even a damaged one. |
-| A repeat, or any other passed number | It's ignored. |
+| A repeat, a skipped number, or any other passed number | It's ignored. |
 | The first reset to arrive, or directly after the last | It's released, and so are the held messages that follow it without a gap. |
+| Directly after the skipped numbers | A reset is released in the same way. Any other can't be read, so it's skipped too, and the receiver carries on after it. |
 | Any other, even a reset | It's held. If more than a window are then held, the receiver goes on from the nearest held reset, or if there's none, drops the message held longest. |
 
 A held message is dropped once its number is passed. So is one whose damage can't be seen until its
@@ -113,6 +114,45 @@ It keeps only the held messages, the returned ones that aren't yet too old, and 
 million short messages take under a second with a window of 100,000, or about 2 s if each window is
 shuffled. Each record that it returns is a copy, and one call can return a window of them and one
 more.
+
+### Skipping what can't be resent
+Giving up abandons every gap before a held reset. If only some messages are gone for good, call
+`receiver.skip_through(number)`. It stops waiting for that number and those before it, and returns
+the records that this releases.
+
+```stet
+import feeds/predictable { Field, Receiver, Schema, Writer }
+
+fn main() {
+  schema = Schema.new([Field { name: "id", kind: :int, rule: :increment(1) }])
+  var writer = Writer.new(schema, reset_every: 5), receiver = Receiver.new(schema, window: 100)
+  sent = List.filled_by(11, n => writer.write([:int(1000 + n)]))
+  for n in [0, 1, 2, 3, 5, 6, 8, 9, 10] { _ = receiver.receive(sent[n]) }
+
+  // The sender says that 4 is gone, but 7 is on its way.
+  for next in receiver.skip_through(4) { Console.print("record {next.sequence}: {next.record}") }
+  for run in receiver.missing() { Console.print("missing {run.count} from {run.first}") }
+}
+```
+```text
+record 5: [1005]
+record 6: [1006]
+missing 1 from 7
+```
+
+1. It goes on from each held reset up to and including the number, as giving up does.
+2. Any numbers up to and including it that are still ahead are *skipped*, and their held messages
+   are dropped. A skipped number is never missing, and its record is never returned.
+3. It carries on after the number, and still waits at later gaps. Only a reset can be read after a
+   skipped number, so each message that comes before one is skipped too, once it has arrived.
+
+The number may be missing, held or beyond the furthest held. A skip never fails, and takes time only
+for the held messages that it releases or drops. It does nothing before there's a last, after a
+clash, or if the number is passed or already skipped.
+
+A skip can't be undone, and it doesn't move the last, from which *ahead* and *too old* are still
+measured. So check a number that the sender gives you. After a skip through one that's far too high,
+you get nothing until the stream passes it.
 
 ## Rules
 A field's kind is `:int` (64 bits), `:text` or `:bytes`, and any value may be `:absent`. Send a
@@ -144,8 +184,9 @@ what's read.
 | `reader.sequence` | The latest record's number, or none while it waits. A jump ahead shows how many were lost. |
 | `Receiver.new(schema, window)` | Joins a stream at any point, and holds up to `window` messages, which is at least 1. |
 | `receiver.receive(message)` | Returns the records that this releases, in order, each as a `Numbered { sequence, record }`. It fails with a `Damaged` or a `BadSequence`. |
-| `receiver.missing()` | Returns the numbers between the last and the furthest held that aren't held, in order, as `Run { first, count }`. Before there's a last, none are missing. |
+| `receiver.missing()` | Returns the numbers between the last and the furthest held that aren't held or skipped, in order, as `Run { first, count }`. Before there's a last, none are missing. |
 | `receiver.give_up()` | Goes on from each held reset in turn, and returns those records. Messages that are still ahead stay held. |
+| `receiver.skip_through(number)` | Stops waiting for that number and those before it, and returns the records that this releases. It still waits at later gaps. |
 | `train(schema, sample, reset_every = 100)` | Returns the schema with the cheapest rule for each field, counting the bytes in messages and not the rule's own size. In a tie, a field keeps its rule. |
 | `costs(schema, sample, reset_every = 100)` | Returns the bytes that each field takes under its rule. |
 
@@ -192,17 +233,23 @@ takes about 0.2 µs, and training on a million records about 4 s.
 - No bytes can make a reader panic or hang, nor any record a writer, short of running out of memory.
 
 **Receiving** (src/proved_receiver.stet and src/receiver.stet)
-- However one writer's messages are lost, cut, repeated or reordered, and whenever you give up, each
-  record that a receiver with the same schema returns is exactly the one written. None comes twice or
-  out of order, and after a gap nothing comes until a reset.
+- However one writer's messages are lost, cut, repeated or reordered, and whenever you give up or
+  skip, each record that a receiver with the same schema returns is exactly the one written. None
+  comes twice or out of order, and after a gap nothing comes until a reset.
 - Among those messages, one that's cut short fails as damaged. A whole one only fails if it's too
   old, and never as a clash.
+- In such a stream, once you skip through a number that's ahead of the last, neither it nor any
+  before it is reported as missing, or returned by a later call. The skip leaves each later gap
+  waited for, with the messages that are held after it.
+- A skip changes nothing before there's a last, after a clash, or if its number is passed or already
+  skipped.
 - If every message from the writer's first arrives whole, once or more, never overtaken by more than
-  a window of later ones, and you don't give up, you get every record from the first reset to arrive
-  onward.
+  a window of later ones, and you don't give up or skip, you get every record from the first reset
+  to arrive onward.
 - Whatever bytes arrive, no more than a window of messages stay held. A failure other than a clash
   changes nothing, and after a clash every message fails as one.
-- No bytes can make a receiver panic or hang, short of running out of memory or taking 2^63 messages.
+- No bytes or skips can make a receiver panic or hang, short of running out of memory or taking 2^63
+  messages.
 
 **Writing** (src/writer.stet)
 - Resets come first, at each interval and on request, and at no other time.
@@ -244,6 +291,8 @@ takes about 0.2 µs, and training on a million records about 4 s.
 - A receiver's other rules: what's missing, how far giving up goes, what a full window releases or
   drops, when a message is too old or a clash, and what it does with other damage or a second writer.
   tests/receiver_model.tests is a second, plain version of them.
+- Which records a skip releases, how it carries on to a reset, and that a later message with a
+  skipped number is ignored. That model covers these too, and is run both with and without skips.
 - That a receiver forgets the messages that are too old, and its speed (test/large_window.stet).
 - That a reader's `receive` is no slower when earlier messages have built up a long value. Its
   `read` is, and so is a receiver, since they copy the record.
