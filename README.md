@@ -202,8 +202,9 @@ what's read.
   a new one if a value is too long.
 - **When you restart or retrain, give the new writer a `first_sequence` above every number that the
   stream has used,** such as the old writer's `next_sequence`. Writers start from 0 by default, and
-  there's no stream id. So otherwise a reader or a receiver that misses its first messages can take
-  it for the old writer, and yield wrong records.
+  there's no stream id. So otherwise a reader that misses its first messages can take it for the
+  old writer, and yield wrong records. So can a receiver, even if it misses none, and the only sign
+  may be `:too_old`.
 - **Give readers the new schema when you retrain.** Until then, they fail with `:other_schema` at
   each reset. A trained default is a value from your sample, so look before you publish one.
 - **Start a new stream when you add or remove fields.** If that changes the size of the bitmap, an
@@ -222,11 +223,12 @@ takes about 0.2 µs, and training on a million records about 4 s.
 **Reading** (src/proved.stet)
 - However one writer's messages are lost, repeated or reordered, and whenever a reader with the same
   schema joins, each record that it yields is exactly the one that was written, absent values
-  included. It yields a record just when its message is a reset, even a late or repeated one, or
-  directly follows the one that it has just yielded.
-- That still holds if some of those messages are cut short, or if resets with another fingerprint
-  and a bitmap of the same size arrive among them. Each yields nothing and counts as a gap, and such
-  a reset fails with `:other_schema`.
+  included.
+- Each of those resets yields its record, even if it's late or repeated. So does a message that
+  directly follows one that has just yielded a record. No other does.
+- Both rules still hold if some messages are cut short, or are resets with another schema's
+  fingerprint (its CRC-32) and a bitmap of the same size. Each of those yields nothing and counts as
+  a gap, and such a reset fails with `:other_schema`.
 - Whatever bytes have arrived, the writer's next reset is read exactly. After a failure, a reader
   yields nothing until a reset.
 - Even from damaged bytes, a record has one value for each field, absent or of that field's kind.
@@ -238,18 +240,20 @@ takes about 0.2 µs, and training on a million records about 4 s.
   comes twice or out of order, and after a gap nothing comes until a reset.
 - Among those messages, one that's cut short fails as damaged. A whole one only fails if it's too
   old, and never as a clash.
-- In such a stream, once you skip through a number that's ahead of the last, neither it nor any
-  before it is reported as missing, or returned by a later call. The skip leaves each later gap
-  waited for, with the messages that are held after it.
-- A skip changes nothing before there's a last, after a clash, or if its number is passed or already
-  skipped.
-- If every message from the writer's first arrives whole, once or more, never overtaken by more than
-  a window of later ones, and you don't give up or skip, you get every record from the first reset
-  to arrive onward.
+- In one writer's stream, once you skip through a number that's ahead of the last record, no later
+  call returns that number or an earlier one, or reports it as missing. The skip itself may return
+  some of them.
+- After that skip, the receiver still waits at each later gap, and keeps the messages that it holds
+  beyond the gap. That `missing` lists the gap is only tested.
+- A skip changes nothing before the first record is returned, after a clash, or if its number is
+  passed or already skipped.
+- You get every record, starting with the first reset that arrives, as long as you don't give up or
+  skip and nothing is lost. That means that every message since the writer started arrives whole,
+  and none is overtaken by more than a window of later ones.
 - Whatever bytes arrive, no more than a window of messages stay held. A failure other than a clash
   changes nothing, and after a clash every message fails as one.
-- No bytes or skips can make a receiver panic or hang, short of running out of memory or taking 2^63
-  messages.
+- No bytes can make a receiver panic or hang, and nor can a skip through any number from 0 up, short
+  of running out of memory or taking 2^63 messages.
 
 **Writing** (src/writer.stet)
 - Resets come first, at each interval and on request, and at no other time.
@@ -258,8 +262,9 @@ takes about 0.2 µs, and training on a million records about 4 s.
 - A record is refused just when it doesn't fit the schema, and then nothing changes.
 
 **Training** (src/proved_costs.stet and predictable.stet)
-- `costs` gives each field's bytes. With the bitmaps, stamps and fingerprints, they add up to
-  exactly what a new writer sends for the sample, at the same interval and with no requested resets.
+- `costs` gives each field's bytes. With the bitmaps, sequence numbers and fingerprints, they add up
+  to exactly what a new writer sends for the sample, at the same interval and with no requested
+  resets.
 - No other rules, for one field or for all, with any default or step, make that writer send fewer
   bytes than those that `train` suggests.
 - A field keeps its rule unless another is cheaper. Otherwise a tie goes to copy, then difference or
@@ -272,9 +277,11 @@ takes about 0.2 µs, and training on a million records about 4 s.
 - Fields that are saved as JSON read back as the same schema, with the same fingerprint.
 
 ### Where the proofs stop
-- Bytes that happen to be a sound reset or next message are read as one, and the reader may then be
-  wrong until a real reset. They can come from a flipped bit, a second writer, or a schema whose
-  bitmap is of another size.
+- Bytes that happen to be a sound reset or next message are read as one, and a reader or a receiver
+  may then be wrong until a real reset. They can come from a flipped bit, a second writer, or a
+  schema whose bitmap is of another size.
+- A negative sequence number, or a window or interval below 1, panics where you pass it. So check a
+  sender's number before you skip through it.
 - A receiver that joins late can fill its window before any reset comes, and drop a message that
   overtook that reset. It then has a gap to fill, like any other.
 - Two schemas share a fingerprint by chance about one time in four billion. Someone who chooses the
@@ -288,11 +295,13 @@ takes about 0.2 µs, and training on a million records about 4 s.
   of the format.
 - Which failure is reported for a cut or otherwise damaged message, a bad record or a bad schema,
   and that damage such as bytes left over, a spare bit or invalid text is refused at all.
-- A receiver's other rules: what's missing, how far giving up goes, what a full window releases or
-  drops, when a message is too old or a clash, and what it does with other damage or a second writer.
-  tests/receiver_model.tests is a second, plain version of them.
-- Which records a skip releases, how it carries on to a reset, and that a later message with a
-  skipped number is ignored. That model covers these too, and is run both with and without skips.
+- That a receiver gets going after it joins late or loses a message: which records are released by
+  giving up, by a skip or by a full window, and that later ones keep coming. The proofs only say
+  that those it does return are right.
+- A receiver's other rules: that `missing` lists exactly the gaps, what a full window drops, when a
+  message is too old or a clash, that a message with a skipped number is ignored, and what it does
+  with other damage or a second writer. tests/receiver_model.tests is a second, plain version of the
+  whole receiver, and is run both with and without skips.
 - That a receiver forgets the messages that are too old, and its speed (test/large_window.stet).
 - That a reader's `receive` is no slower when earlier messages have built up a long value. Its
   `read` is, and so is a receiver, since they copy the record.
