@@ -44,3 +44,52 @@ I saw each of these happen. Unless it says otherwise, one int field increments b
    but another default yielded its own default. A reader given 0, 1, 0 and 1 yielded all four. A
    nine-field reset was refused by an eight-field reader when I tried it, but
    tests/other_schema.tests has wider resets that no reader could refuse.
+
+## 2027-01-07, at 5213e53
+**No bug found.** This review looked where the one above didn't.
+
+### What I tried
+- Saved schemas: 28 written by hand, with misspelled, repeated, cut and out-of-range parts, and one
+  with a 100 MB default. Each loaded as it should or was refused, apart from gap 11.
+- Framing: five million messages appended to one buffer with refused records among them (0.5 s), a
+  length-prefixed file cut at every byte, and one stream carried in another's bytes field.
+- Receivers across takeovers: 20,000 streams, each from four writers that retrain and carry on the
+  numbers, were swapped, repeated, skipped and given up on, and read with each of the four schemas.
+  None of the 526,000 records was wrong or out of order, and nothing clashed.
+- 20,000 lossy streams with requested resets, where the caller has each missing number resent, or
+  skips it if it's gone. With windows of 16 to 40, every record that could be read came.
+- Size: training on 500,000 texts that share a long start or end (0.9 s at worst), a million field
+  names, and 2,000 fields through a receiver. A receiver took 14 MB after a million messages with
+  losses and skips, and the same after 30 million.
+- Each bit of a message's number flipped in turn, and restarts on two lines: gaps 8 and 9.
+- The demo and the benchmark run, and `stet release` passes. I didn't try a JavaScript build.
+
+### More known gaps, for the owner to decide
+I saw each of these happen. Gaps 8 and 9 break the settled limits on what a receiver is given, so I
+don't count them as bugs, but README.md doesn't prepare a user for either.
+
+8. **One flipped bit in a reset's number can stop a receiver for good.** One int field increments by
+   1, and record n holds 1000 + n. The writer starts at 100,000 and resets every 100, and the window
+   is 10. Reset 100,100 arrives with its fourth byte as `4c` and not `0c`. Ten messages later, the
+   window is full, and the receiver returns 101,100 as record 624,388. The next 524,267 messages,
+   resets included, fail as too old, which README.md's example ignores. Then it clashes. A reader
+   given the same messages lost just 99 records. Giving up can do the same.
+   README.md says that the harm lasts "until the next reset", or for a receiver "until a real
+   reset", and its limit in bold only asks for undamaged *values*.
+9. **On two lines, a new receiver that's started after a clash can return wrong records.** One int
+   field is sent by difference, with resets every 100, a window of 100, and line B three messages
+   behind line A. A writer sends 0 to 49, holding 1000 + n, and restarts from 0 with 5000 + 2n. Its
+   new 0 clashes, so I start a new receiver, as README.md says, and give it that 0. Line B then
+   brings the old 47 to 49, which are held. After the new 46, they're returned as 5093, 5094 and
+   5095, where 5094, 5096 and 5098 were written. Only then comes a second clash, and a third
+   receiver gets nothing until 100. README.md doesn't say to let every line drain first.
+10. **Training on a field whose values never repeat puts one of them in the schema.** With 1,000
+    random 32-character tokens, `train` chose the first token as the default in all of 100 samples,
+    to save 33 of 33,000 bytes. It's then in the JSON that every reader gets. That rule is the
+    cheapest, and README.md says to look before publishing, but not that a value seen just once,
+    such as a secret, is the usual outcome for such a field.
+11. **A saved schema can load as another one.** A misspelled key, such as `"Rule"`, gives copy with
+    no error. A default that holds a float's bits, as README.md suggests, is too long for tools that
+    read JSON numbers as floats: 19.99's 4626319902466574909 becomes 4626319902466575000, which
+    loads too. The fingerprint changes in both cases, so a reader fails with `:other_schema`, and no
+    record is wrong.
