@@ -145,6 +145,89 @@ pub fn every_record_is_returned(
   due == entries.size
 }
 
+// A writer that starts again, with the same schema.
+pub data Restart { reset_every: ResetInterval, first: Sequence, entries: List<Entry> }
+
+// One writer writes the entries, and the events happen to a new receiver, as in the first law. The
+// writer then restarts at or before the last record, and just its new messages arrive, in order.
+//
+// Unless it sends the last reset that was returned again, byte for byte, it gives no record, and
+// there's a clash by the time that it reaches the last record's number.
+pub fn restart_gives_a_clash(
+  schema: Schema,
+  reset_every: ResetInterval,
+  first: Sequence,
+  entries: [Entry],
+  window: Window,
+  events: [Event],
+  restart: Restart,
+) -> Bool {
+  proved require every entry in entries { schema.accepts(entry.record) }
+  proved require every entry in restart.entries { schema.accepts(entry.record) }
+  proved require every event in events {
+    if event is :whole(n) | :cut_short(n, _) { n < entries.size }
+  }
+
+  claim succeeds and result
+
+  stream = write_all(schema, reset_every, first, entries)
+  var receiver = Receiver.new(schema, window), due = 0, latest_reset = 0
+  for event in events {
+    invariant receiver.is_reading(stream) and receiver.position(stream) == due
+    invariant identical(receiver.schema, schema)
+    invariant due == 0 or stream.is_latest_reset(latest_reset, due)
+
+    released = happen(edit receiver, event, stream)
+    spec start = due
+    for i, numbered in released {
+      invariant due == position_after(released, i, start, stream)
+      invariant due == 0 or stream.is_latest_reset(latest_reset, due)
+
+      n = index_of(numbered.sequence, first)
+      if stream.sent[n].is_reset { latest_reset = n }
+      due = n + 1
+    }
+  }
+
+  // This many of the new writer's messages come before the last record's number. With any more, it
+  // would have started ahead.
+  behind = (i128(first) + due - 1 - restart.first).floor_mod(i128(1) << 63)
+  if due == 0 or behind > 1 << 62 { return true }
+
+  later = write_all(schema, restart.reset_every, restart.first, restart.entries)
+  for n, sent in later.sent {
+    if sent.bytes == stream.sent[latest_reset].bytes { return true }
+    released = receiver.receive(sent.bytes) catch BadSequence(reason) {
+      if reason == :clash { return true }
+      []
+    }
+
+    if released.size > 0 or n == behind { return false }
+  }
+
+  true
+}
+
+// Returns the records that an event releases, which are none if it fails.
+fn happen(edit receiver: Receiver, event: Event, stream: Stream) -> List<Numbered> {
+  proved require receiver.is_reading(stream)
+  proved require if event is :whole(n) | :cut_short(n, _) { n < stream.sent.size }
+
+  claim receiver.has_returned(result, old receiver, stream)
+  claim identical(receiver.schema, old receiver.schema)
+
+  match event {
+    :whole(n) => receiver.receive(stream.sent[n].bytes) catch _ { [] }
+    :cut_short(n, size) => {
+      bytes = stream.sent[n].bytes
+      prove stream.has_cut(n, bytes[..min(size, bytes.size - 1)])
+      receiver.receive(bytes[..min(size, bytes.size - 1)]) catch _ { [] }
+    }
+    :give_up => receiver.give_up()
+    :skip_through(sequence) => receiver.skip_through(sequence)
+  }
+}
+
 // The later messages that have arrived, each counted once.
 pub spec fn overtakers(n: Int, arrived: [Size], count: Int) -> List<Int> {
   claim every k in arrived {

@@ -30,3 +30,10 @@ test "the law of completeness applies to a real stream" {
   arrivals: List<Size> = [1, 3, 0, 2, 3, 5, 6, 4, 1, 8, 7, 8]
   expect every_record_is_returned(counter(), 3, Int.max_value(), entries(), 2, arrivals)
 }
+
+test "the law of restarts applies to a real stream" {
+  events = List.filled_by(7, n => Event.whole(n))
+  later = List.filled_by(9, n => Entry { record: [:int(5000 + n)], requests_reset: false })
+  restart = Restart { reset_every: 100, first: each(0..7), entries: later }
+  expect restart_gives_a_clash(counter(), 3, 0, entries(), 1, events, restart)
+}

@@ -47,6 +47,13 @@ internal spec fn Stream.has_record(self, sequence: Sequence, record: [Value]) ->
   @index(sequence) < @sent.size and record == @sent[@index(sequence)].record
 }
 
+// Whether message n is the last reset among the first `count`.
+internal spec fn Stream.is_latest_reset(self, n: Int, count: Int) -> Bool {
+  0 <= n < count <= @sent.size
+    and @sent[n].is_reset
+    and every k in n + 1..count { not @sent[k].is_reset }
+}
+
 // Whether the bytes are only the start of message n.
 internal spec fn Stream.has_cut(self, n: Size, bytes: [u8]) -> Bool {
   n < @sent.size and field_codec.is_cut_from(bytes, @sent[n].bytes)

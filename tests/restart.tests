@@ -1,7 +1,9 @@
 // A writer restarts from numbers that the stream has already used. Unless a test says otherwise,
 // the old writer's record n holds 1000 + n, the new one's holds 5000 + n, and both reset every 100.
 
-import predictable { Field, Numbered, Receiver, Schema, Sequence, Writer }
+import predictable { BadSequence, Field, Numbered, Receiver, Schema, Sequence, Value, Writer }
+import random { Rng }
+import ./samples
 
 fn counter(name: Str = "id") -> Schema {
   Schema.new([Field { name, kind: :int, rule: :increment(1) }])
@@ -9,14 +11,14 @@ fn counter(name: Str = "id") -> Schema {
 
 data Sent { bytes: List<u8>, numbered: Numbered }
 
-fn Sent.by(edit writer: Writer, value: Int) -> Sent {
-  numbered = Numbered { sequence: writer.next_sequence, record: [:int(value)] }
-  Sent { bytes: writer.write(numbered.record), numbered }
+fn Sent.by(edit writer: Writer, record: [Value]) -> Sent {
+  numbered = Numbered { sequence: writer.next_sequence, record }
+  Sent { bytes: writer.write(record), numbered }
 }
 
 fn written(base: Int, first: Sequence = 0) -> List<Sent> {
   var writer = Writer.new(counter(), first_sequence: first)
-  List.filled_by(251, n => Sent.by(edit writer, base + n))
+  List.filled_by(251, n => Sent.by(edit writer, [:int(base + n)]))
 }
 
 fn expect_themselves(edit receiver: Receiver, messages: [Sent]) {
@@ -74,4 +76,73 @@ test "a restart clashes when the numbers have wrapped since the latest reset" {
   expect earlier[49].numbered.sequence == 47
   var receiver = receiver_after(earlier)
   expect receiver.receive(written(5000)[0].bytes) fails :clash
+}
+
+// ## Any restart
+
+type FieldCount = Int where 0 <= it <= 3
+type Interval = Int where 1 <= it <= 40
+type SmallWindow = Int where 1 <= it <= 6
+
+fn drawn(edit rng: Rng, take writer: Writer, count: Size) -> List<Sent> {
+  samples.records(edit rng, writer.schema, count).map(record => Sent.by(edit writer, record))
+}
+
+// Messages are lost, late and repeated, and the caller sometimes gives up or skips. Returns the
+// indexes of the messages whose records came.
+fn deliver_badly(edit rng: Rng, edit receiver: Receiver, messages: [Sent]) -> List<Int> {
+  var returned = receiver.receive(messages[0].bytes)
+  for due in 1..messages.size {
+    sent = messages[if rng.below(4) == 0 { rng.below(messages.size) } else { due }]
+    returned += match rng.below(20) {
+      0 => receiver.give_up()
+      1 => receiver.skip_through(sent.numbered.sequence)
+      else => receiver.receive(sent.bytes) catch :too_old { [] }
+    }
+  }
+
+  returned.map(numbered => {
+    messages.find_where(sent => sent.numbered == numbered) else panic("it wasn't written")
+  })
+}
+
+test "a restart gives a clash before any record, unless it sends the latest reset again" (
+  seed: u64,
+  width: FieldCount,
+  old_interval: Interval,
+  new_interval: Interval,
+  window: SmallWindow,
+) {
+  var rng = random.new(seed)
+  schema = samples.schema(edit rng, width)
+  first = [50, Int.max_value() - rng.below(60)][rng.below(2)]
+  earlier = drawn(edit rng, Writer.new(schema, old_interval, first), 60)
+  var receiver = Receiver.new(schema, window)
+  returned = deliver_badly(edit rng, edit receiver, earlier)
+  last = returned[returned.size - 1]
+  latest_reset = earlier[returned.last_where(n => n % old_interval == 0) else panic("0 is one")]
+
+  // The new writer starts at the last record, or up to 50 before the old writer did.
+  for back in 0..=last + 50 {
+    start = if back <= last {
+      earlier[last - back].numbered.sequence
+    } else {
+      first + (last - back)
+    }
+
+    var trial = copy receiver, is_settled = false
+    for sent in drawn(edit rng, Writer.new(schema, new_interval, start), back + 1) {
+      if sent.bytes == latest_reset.bytes { is_settled = true }
+      if is_settled { break }
+
+      released = trial.receive(sent.bytes) catch BadSequence(reason) {
+        is_settled = reason == :clash
+        []
+      }
+
+      expect released == []
+    }
+
+    expect is_settled
+  }
 }
