@@ -25,12 +25,17 @@
 11. If every message arrives whole, never overtaken by more than a window of later ones, and I don't
     give up or skip, a receiver gives me every record from the first reset to arrive onward.
 12. No bytes can crash a receiver.
-13. A receiver keeps only the held messages, and the returned ones that aren't yet too old. A million
-    messages take seconds, even with a window of 100,000, however they arrive.
+13. A receiver keeps only the held messages, the returned ones that aren't yet too old, and the
+    latest reset. A million messages take seconds, even with a window of 100,000, however they
+    arrive.
 14. A number that I skip is never reported as missing, and its record is never returned afterward.
 15. Skipping changes nothing for a receiver that I never ask to skip.
 16. A skip never fails, and never abandons a gap after its number. Skipping a trillion numbers takes
     no longer than skipping one, apart from the held messages among them.
+17. If a writer with the same schema restarts at or before my last record, and then only its
+    messages arrive, all of them and in order, I get a clash before any wrong record. The one
+    exception is that it sends my latest reset again, byte for byte.
+18. One writer's undamaged messages never clash, however late or often they come.
 
 ## Other rules
 - Steps and differences wrap around at 64 bits, and the sequence number after 2^63 - 1 is 0.

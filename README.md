@@ -91,13 +91,15 @@ gave up, record 6: [1006]
 
 The *last* is the last record that the receiver returned. Numbers wrap, so one is *ahead* if it's 1
 to 2^62 - 1 steps after the last, and otherwise *passed*. Before there's a last, all are ahead. The
-first row that fits a message applies.
+*latest reset* is the last reset whose record it returned. The first row that fits a message applies.
 
 | The message | What happens |
 |-|-|
 | Damaged, or another schema's reset | It fails as for a reader, and changes nothing, so another copy can take its place. |
+| The latest reset's number, with other bytes | It fails with `:clash` however old it is, since the writer has probably restarted. All that's held is dropped, and every later message fails with `:clash`, even a damaged one. |
+| A reset numbered after the latest reset, up to and including the last | It's a clash too, however old it is. |
 | Passed, and more than a window before the last | It fails with `:too_old`, and changes nothing. |
-| A number that's held or was returned, with other bytes | It fails with `:clash`, since the writer has probably restarted. All that's held is dropped, and every later message fails with `:clash`, even a damaged one. |
+| A number that's held or was returned, with other bytes | It's a clash too. |
 | A repeat, a skipped number, or any other passed number | It's ignored. |
 | The first reset to arrive, or directly after the last | It's released, and so are the held messages that follow it without a gap. |
 | Directly after the skipped numbers | A reset is released in the same way. Any other can't be read, so it's skipped too, and the receiver carries on after it. |
@@ -107,13 +109,18 @@ A held message is dropped once its number is passed. So is one whose damage can'
 turn. Nothing fails then, and another copy can take its place.
 
 **A receiver needs whole messages with undamaged values, whose numbers only go up.** After a clash,
-or a restart from lower numbers, start a new one. Such a restart may only show as `:too_old`, or not
-at all.
+start a new one.
 
-It keeps only the held messages, the returned ones that aren't yet too old, and the last record. A
-million short messages take under a second with a window of 100,000, or about 2 s if each window is
-shuffled. Each record that it returns is a copy, and one call can return a window of them and one
-more.
+If a writer restarts at or before the last, you get a clash by the time that it sends the latest
+reset's number, or at once if it starts after that. Its messages may fail as too old until then. But
+**a restart can still mislead a receiver,** if the message that would show it is lost, has the same
+bytes as the latest reset, or is another schema's reset. So a new writer should still start from
+higher numbers.
+
+A receiver keeps only the held messages, the returned ones that aren't yet too old, the latest reset
+and the last record. A million short messages take under a second with a window of 100,000, or about
+2 s if each window is shuffled. Each record that it returns is a copy, and one call can return a
+window of them and one more.
 
 ### Skipping what can't be resent
 Giving up abandons every gap before a held reset. If only some messages are gone for good, call
@@ -203,8 +210,8 @@ what's read.
 - **When you restart or retrain, give the new writer a `first_sequence` above every number that the
   stream has used,** such as the old writer's `next_sequence`. Writers start from 0 by default, and
   there's no stream id. So otherwise a reader that misses its first messages can take it for the
-  old writer, and yield wrong records. So can a receiver, even if it misses none, and the only sign
-  may be `:too_old`.
+  old writer, and yield wrong records. So can a receiver, if the message that would show the restart
+  is lost, has the same bytes, or is another schema's reset.
 - **Give readers the new schema when you retrain.** Until then, they fail with `:other_schema` at
   each reset. A trained default is a value from your sample, so look before you publish one.
 - **Start a new stream when you add or remove fields.** If that changes the size of the bitmap, an

@@ -2,6 +2,7 @@
 // and still take another copy.
 
 import cursor { Cursor }
+import leb128
 import ./damage { Damaged }
 import ./field_codec
 import ./message { Sequence, Stamp }
@@ -93,6 +94,12 @@ internal fn decode(bytes: [u8], schema: Schema, last: Numbered?) -> Numbered? {
 
   sequence = try reader.read_message(bytes, schema, last?.sequence, edit record)
   Numbered { sequence, record }
+}
+
+// Returns a message's stamp, and looks at nothing else.
+internal fn stamp_of(bytes: [u8], schema: Schema) -> Stamp? {
+  var at: Int = message.bitmap_size(schema.fields.size)
+  Stamp.of(try leb128.read(bytes, edit at))
 }
 
 fn skip_fields(edit input: Cursor, schema: Schema, bitmap: [u8]) {

@@ -113,14 +113,14 @@ pub fn Receiver.receive(edit self, bytes: [u8]) -> List<Numbered> fails Damaged 
   }
 
   last = @last?.sequence
-  if last is some(sequence) and returned.is_too_old(stamp.sequence, sequence, @window) {
-    fail BadSequence.too_old
+  if last is some(sequence) {
+    if @returned.shows_restart(stamp, bytes, sequence) { @clash() }
+    if returned.is_too_old(stamp.sequence, sequence, @window) { fail BadSequence.too_old }
   }
 
   if (@held.get(stamp.sequence) else @returned.get(stamp.sequence)) is some(earlier) {
     if earlier == bytes { return [] }
-    self = Receiver { ..Receiver.new(@schema, @window), has_clashed: true }
-    fail BadSequence.clash
+    @clash()
   }
 
   if not @awaits(stamp.sequence) { return [] }
@@ -233,6 +233,12 @@ pub fn Receiver.missing(self) -> List<Run> {
   }
 
   if @last is some(last) { @held.gaps_after(@skipped else last.sequence) } else { [] }
+}
+
+// Drops all that the receiver has kept, and stops it for good.
+fn Receiver.clash(edit self) -> never {
+  self = Receiver { ..Receiver.new(@schema, @window), has_clashed: true }
+  fail BadSequence.clash
 }
 
 // Whether a number is ahead, and hasn't been skipped.
@@ -369,9 +375,10 @@ fn Receiver.release(edit self, sequence: Sequence) -> Numbered? {
   }
 
   bytes = try @held.remove(sequence)
+  stamp = try inspection.stamp_of(bytes, @schema)
   last = try (inspection.decode(bytes, @schema, @last) catch _ { none })
   @held.drop_passed(last.sequence)
-  @returned.add(last.sequence, bytes, @window)
+  @returned.add(stamp, bytes, @window)
   @last = last
   @skipped = none
   last

@@ -1,6 +1,9 @@
 fn kept_after(sequences: [Sequence], window: Window) -> List<Sequence> {
   var returned = Returned.new()
-  for sequence in sequences { returned.add(sequence, [], window) }
+  for sequence in sequences {
+    returned.add(Stamp { sequence, is_reset: false }, [], window)
+  }
+
   expect returned.oldest_first.size == returned.messages.size
   returned.messages.keys().sorted()
 }

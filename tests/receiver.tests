@@ -115,11 +115,11 @@ test "a restart from 0 is a clash, and so is all that follows" {
   expect receiver.give_up() == [] and missing(receiver) == []
 }
 
-test "a restart from 0 is too old once the window has moved on" {
+test "a restart from 0 is still a clash once the window has moved on" {
   var receiver = Receiver.new(counter(), 3)
   expect_themselves(edit receiver, [0, 1, 2, 3, 4])
-  expect receiver.receive(stream(5000)[0]) fails :too_old
-  expect receiver.receive(sent(5)) == [holding(5, 1005)]
+  expect receiver.receive(stream(5000)[0]) fails :clash
+  expect receiver.receive(sent(5)) fails :clash
 }
 
 test "wrapping, and a writer that takes over" {

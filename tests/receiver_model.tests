@@ -19,7 +19,8 @@ type Model {
   reader: Reader,         // It has read just the returned messages, so its number is the last's.
   held: List<Sent> = [],  // The one held longest comes first.
   returned: List<Sent> = [],
-  skipped: Int = 0,  // How many of the numbers after the last are skipped.
+  since_reset: List<Sent> = [],  // The latest reset, and every message returned after it.
+  skipped: Int = 0,              // How many of the numbers after the last are skipped.
   has_clashed: Bool = false,
 }
 
@@ -51,9 +52,20 @@ fn Model.damage_in(self, sent: Sent) -> Damaged? {
   none
 }
 
+fn Model.shows_restart(self, sent: Sent) -> Bool {
+  latest_reset = @since_reset.first() else return false
+  (sent.sequence == latest_reset.sequence and sent.bytes != latest_reset.bytes)
+    or (sent.is_reset and @since_reset[1..].any(other => other.sequence == sent.sequence))
+}
+
 fn Model.receive(edit self, sent: Sent) -> Outcome {
   if @has_clashed { return :refused(:clash) }
   if @damage_in(sent) is some(problem) { return :damaged(problem) }
+
+  if @shows_restart(sent) {
+    (@held, @has_clashed) = ([], true)
+    return :refused(:clash)
+  }
 
   is_passed = not @is_ahead(sent.sequence)
   if is_passed and @reader.sequence is some(last) and steps(sent.sequence, last) > @window {
@@ -94,6 +106,8 @@ fn Model.release(edit self, sent: Sent) -> List<Numbered> {
 
   record = (@reader.read(sent.bytes) catch _ { none }) else panic("it's sound, and in its turn")
   @skipped = 0
+  if sent.is_reset { @since_reset.clear() }
+  @since_reset.push(sent)
   @held = @held.filter(other => @is_ahead(other.sequence))
   @returned = (@returned + [sent]).filter(other => {
     not @is_ahead(other.sequence) and steps(other.sequence, sent.sequence) <= @window

@@ -78,6 +78,24 @@ test "a restart clashes when the numbers have wrapped since the latest reset" {
   expect receiver.receive(written(5000)[0].bytes) fails :clash
 }
 
+// README.md gives this as a limit.
+test "a restart misleads if the message that would show it is lost, the same or another schema's" {
+  (earlier, later) = (written(1000), written(5000))
+  var receiver = receiver_after(earlier[..150])
+  match each("lost", "the same", "another schema's") {
+    "the same" => expect receiver.receive(earlier[100].bytes) fails :too_old
+    "another schema's" => {
+      var foreign = Writer.new(counter("other"), first_sequence: 100)
+      expect receiver.receive(foreign.write([:int(5100)])) fails :other_schema
+    }
+    else => {}
+  }
+
+  for sent in later[101..139] { expect receiver.receive(sent.bytes) fails :too_old }
+  for sent in later[139..150] { expect receiver.receive(sent.bytes) == [] }
+  expect receiver.receive(later[150].bytes) == [earlier[150].numbered]
+}
+
 // ## Any restart
 
 type FieldCount = Int where 0 <= it <= 3
