@@ -247,6 +247,10 @@ takes about 0.2 µs, and training on a million records about 4 s.
   comes twice or out of order, and after a gap nothing comes until a reset.
 - Among those messages, one that's cut short fails as damaged. A whole one only fails if it's too
   old, and never as a clash.
+- If that writer then restarts with the same schema, at or before the last record, and only its new
+  messages arrive, all of them and in order, none gives a record. You get a clash by the time that
+  it reaches the last record's number. The one exception is that it sends the latest reset again,
+  byte for byte.
 - In one writer's stream, once you skip through a number that's ahead of the last record, no later
   call returns that number or an earlier one, or reports it as missing. The skip itself may return
   some of them.
@@ -305,10 +309,10 @@ takes about 0.2 µs, and training on a million records about 4 s.
 - That a receiver gets going after it joins late or loses a message: which records are released by
   giving up, by a skip or by a full window, and that later ones keep coming. The proofs only say
   that those it does return are right.
-- A receiver's other rules: that `missing` lists exactly the gaps, what a full window drops, when a
-  message is too old or a clash, that a message with a skipped number is ignored, and what it does
-  with other damage or a second writer. tests/receiver_model.tests is a second, plain version of the
-  whole receiver, and is run both with and without skips.
+- A receiver's other rules: that `missing` lists exactly the gaps, what a full window drops, just
+  which messages are too old or a clash, that a message with a skipped number is ignored, and what
+  it does with other damage or with two writers' messages mixed. tests/receiver_model.tests is a
+  second, plain version of the whole receiver, and is run both with and without skips.
 - That a receiver forgets the messages that are too old, and its speed (test/large_window.stet).
 - That a reader's `receive` is no slower when earlier messages have built up a long value. Its
   `read` is, and so is a receiver, since they copy the record.

@@ -20,8 +20,10 @@ internal fn check(bytes: [u8], schema: Schema, last: Numbered?) -> Stamp fails D
 
   claim if succeeds { result == reader.stamp_in(bytes, schema) }
   claim every stream: Stream, n: Size {
-    if is_reading(stream, schema, last) and n < stream.sent.size and bytes == stream.sent[n].bytes {
-      succeeds and result == stream.stamp(n)
+    if stream.is_sound(schema) and n < stream.sent.size and bytes == stream.sent[n].bytes {
+      if is_reading(stream, schema, last) or not stream.stamp(n).follows(last?.sequence) {
+        succeeds and result == stream.stamp(n)
+      }
     }
   }
 
@@ -98,6 +100,12 @@ internal fn decode(bytes: [u8], schema: Schema, last: Numbered?) -> Numbered? {
 
 // Returns a message's stamp, and looks at nothing else.
 internal fn stamp_of(bytes: [u8], schema: Schema) -> Stamp? {
+  claim every stream: Stream, n: Size {
+    if stream.is_sound(schema) and n < stream.sent.size and bytes == stream.sent[n].bytes {
+      result == stream.stamp(n)
+    }
+  }
+
   var at: Int = message.bitmap_size(schema.fields.size)
   Stamp.of(try leb128.read(bytes, edit at))
 }

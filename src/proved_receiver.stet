@@ -195,7 +195,11 @@ pub fn restart_gives_a_clash(
   if due == 0 or behind > 1 << 62 { return true }
 
   later = write_all(schema, restart.reset_every, restart.first, restart.entries)
+  spec before = receiver
   for n, sent in later.sent {
+    invariant identical(receiver, before)
+    invariant n == 0 or n <= behind - (due - 1 - latest_reset)
+
     if sent.bytes == stream.sent[latest_reset].bytes { return true }
     released = receiver.receive(sent.bytes) catch BadSequence(reason) {
       if reason == :clash { return true }

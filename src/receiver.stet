@@ -103,6 +103,19 @@ pub fn Receiver.receive(edit self, bytes: [u8]) -> List<Numbered> fails Damaged 
     }
   }
 
+  // This stream needn't be the one that the receiver has been reading.
+  claim every stream: Stream, n: Size {
+    if stream.is_sound(old @schema) and n < stream.sent.size and bytes == stream.sent[n].bytes {
+      if old @last is some(last) and not message.is_ahead(stream.sequence(n), last.sequence) {
+        if (old @returned).shows_restart(stream.stamp(n), bytes, last.sequence) {
+          fails BadSequence.clash
+        } else {
+          fails BadSequence or (succeeds and result.is_empty() and identical(self, old self))
+        }
+      }
+    }
+  }
+
   if @has_clashed { fail BadSequence.clash }
 
   // After a skip, the number that follows the last record's is checked like a passed one.
@@ -399,6 +412,12 @@ internal spec fn Receiver.is_reading(self, stream: Stream) -> Bool {
       if @returned.get(sequence) is some(bytes) {
         stream.has_message(sequence, bytes) and stream.index(sequence) < @position(stream)
       }
+    }
+    and if @returned.latest_reset is some(reset) {
+      stream.has_message(reset.sequence, reset.bytes)
+        and stream.is_latest_reset(stream.index(reset.sequence), @position(stream))
+    } else {
+      @last is none
     }
 }
 

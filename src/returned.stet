@@ -16,6 +16,7 @@ internal data Reset { sequence: Sequence, bytes: List<u8> }
 
 internal fn Returned.new() -> Returned {
   claim every sequence: Sequence { result.get(sequence) is none }
+  claim result.latest_reset is none
 
   Returned { messages: Map(), oldest_first: Deque(), latest_reset: none }
 }
@@ -27,6 +28,12 @@ internal fn Returned.add(edit self, stamp: Stamp, take bytes: List<u8>, window: 
   claim @get(stamp.sequence) is some(kept) and kept == old bytes
   claim every other: Sequence {
     other == stamp.sequence or @get(other) is none or @get(other) == (old self).get(other)
+  }
+
+  claim if stamp.is_reset {
+    @latest_reset is some(reset) and reset.sequence == stamp.sequence and reset.bytes == old bytes
+  } else {
+    @latest_reset == old @latest_reset
   }
 
   last = stamp.sequence
