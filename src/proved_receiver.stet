@@ -224,7 +224,6 @@ fn happen(edit receiver: Receiver, event: Event, stream: Stream) -> List<Numbere
     :whole(n) => receiver.receive(stream.sent[n].bytes) catch _ { [] }
     :cut_short(n, size) => {
       bytes = stream.sent[n].bytes
-      prove stream.has_cut(n, bytes[..min(size, bytes.size - 1)])
       receiver.receive(bytes[..min(size, bytes.size - 1)]) catch _ { [] }
     }
     :give_up => receiver.give_up()

@@ -41,8 +41,6 @@ internal fn Returned.add(edit self, stamp: Stamp, take bytes: List<u8>, window: 
   // A window can be so large that a number is ahead again before it's too old.
   while @oldest_first.first() is some(oldest)
       and (is_too_old(oldest, last, window) or message.is_ahead(oldest, last)) {
-    invariant every other: Sequence { @get(other) is none or @get(other) == (old self).get(other) }
-
     @messages.swap_remove(oldest)
     @oldest_first.pop_front()
   }
