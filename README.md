@@ -108,14 +108,19 @@ to 2^62 - 1 steps after the last, and otherwise *passed*. Before there's a last,
 A held message is dropped once its number is passed. So is one whose damage can't be seen until its
 turn. Nothing fails then, and another copy can take its place.
 
-**A receiver needs whole messages with undamaged values, whose numbers only go up.** After a clash,
-start a new one.
+**A receiver needs whole messages with undamaged values, whose numbers only go up.**
 
 If a writer restarts at or before the last, you get a clash by the time that it sends the latest
 reset's number, or at once if it starts after that. Its messages may fail as too old until then. But
 **a restart can still mislead a receiver,** if the message that would show it is lost, has the same
 bytes as the latest reset, or is another schema's reset. So a new writer should still start from
 higher numbers.
+
+**After a clash, start a new receiver only when no line or resend can still bring the old writer's
+messages.** On two lines, that's when the slower one brings the new writer's first message, and no
+resend is still on its way. Messages don't say who wrote them, and a new receiver has nothing to
+compare them with. So it would hold the old writer's late messages, and then read them as the new
+writer's, which gives wrong records.
 
 A receiver keeps only the held messages, the returned ones that aren't yet too old, the latest reset
 and the last record. A million short messages take under a second with a window of 100,000, or about

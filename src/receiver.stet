@@ -35,10 +35,11 @@ pub type Receiver {
     if (old @held).count() <= old @window { @held.count() <= @window }
   }
 
-// Why a receiver refuses a message that isn't damaged.
+// Why a receiver refuses a message that isn't damaged. After a clash, start a new one, but only
+// when no line or resend can still bring the old writer's messages.
 pub type BadSequence =
   | too_old  // Its number is more than a window before the last record's.
-  | clash    // Two messages had one number. Every later message fails too, so start a new receiver.
+  | clash    // Two messages had one number. Every later message fails too.
 
 BadSequence is Shown {
   fn text(self) -> Text {

@@ -96,6 +96,50 @@ test "a restart misleads if the message that would show it is lost, the same or 
   expect receiver.receive(later[150].bytes) == [earlier[150].numbered]
 }
 
+// ## Starting a new receiver
+
+fn by_difference() -> Schema {
+  Schema.new([Field { name: "id", kind: :int, rule: :difference }])
+}
+
+// The old writer's 0 to 49, and then the new one's 0 to 119, which hold 5000 + 2n.
+fn restarted_after_49() -> List<Sent> {
+  var earlier = Writer.new(by_difference()), later = Writer.new(by_difference())
+  List.filled_by(50, n => Sent.by(edit earlier, [:int(1000 + n)]))
+    + List.filled_by(120, n => Sent.by(edit later, [:int(5000 + 2 * n)]))
+}
+
+// The indexes that arrive, if line B is three messages behind line A.
+fn on_two_lines(count: Size) -> List<Int> {
+  List.filled_by(count + 3, n => n).flat_map(n => [n, n - 3]).filter(n => 0 <= n < count)
+}
+
+test "a receiver that's started when the slower line brings the new 0 returns every record" {
+  sent = restarted_after_49()
+  arrivals = on_two_lines(sent.size)
+  from_line_b = arrivals[arrivals.find_last_where(n => n == 50) else panic("it arrives")..]
+  expect from_line_b[..6].map(n => sent[n].numbered.sequence) == [0, 4, 1, 5, 2, 6]
+
+  var receiver = Receiver.new(by_difference(), window: 100), returned = List<Numbered>()
+  for n in from_line_b { returned += receiver.receive(sent[n].bytes) }
+  expect returned == sent[50..].map(message => message.numbered)
+}
+
+// This is why README.md says to wait.
+test "a receiver that's started at the clash reads the old writer's late messages as new" {
+  sent = restarted_after_49()
+  arrivals = on_two_lines(sent.size)
+  from_line_a = arrivals[arrivals.find(50) else panic("it arrives")..]
+
+  var receiver = Receiver.new(by_difference(), window: 100), returned = List<Numbered>()
+  for n in from_line_a {
+    returned += receiver.receive(sent[n].bytes) catch :clash { break }
+  }
+
+  expect returned[47..].map(numbered => numbered.record)
+    == [[:int(5093)], [:int(5094)], [:int(5095)]]
+}
+
 // ## Any restart
 
 type FieldCount = Int where 0 <= it <= 3
