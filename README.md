@@ -55,6 +55,8 @@ repeats or swaps messages, give them all to one receiver as they arrive.
 ```stet
 import feeds/predictable { BadSequence, Field, Receiver, Schema, Writer }
 
+const slowest_lag = 2s  // How late any of your lines or resends can be.
+
 fn main() {
   schema = Schema.new([Field { name: "id", kind: :int, rule: :increment(1) }])
   var writer = Writer.new(schema, reset_every: 5), receiver = Receiver.new(schema, window: 100)
@@ -62,9 +64,20 @@ fn main() {
 
   // Line A loses 1 and 4. Line B runs late, and loses 4 too.
   arrivals = [("A", 0), ("A", 2), ("B", 0), ("A", 3), ("B", 1), ("A", 5), ("B", 2), ("A", 6)]
+  var too_old_since: MonotonicTime? = none
   for (line, n) in arrivals {
-    // A line that's more than a window behind does no harm.
-    released = receiver.receive(sent[n]) catch BadSequence.too_old { continue }
+    released = receiver.receive(sent[n]) catch BadSequence.too_old {
+      // A slow line does no harm. But if nothing else comes for longer, the receiver is stuck.
+      since = too_old_since else Clock.monotonic()
+      too_old_since = since
+      if Clock.monotonic() - since > slowest_lag {
+        (receiver, too_old_since) = (Receiver.new(schema, window: 100), none)
+      }
+
+      continue
+    }
+
+    too_old_since = none
     for next in released {
       Console.print("after {line}{n}, record {next.sequence}: {next.record}")
     }
@@ -108,7 +121,11 @@ to 2^62 - 1 steps after the last, and otherwise *passed*. Before there's a last,
 A held message is dropped once its number is passed. So is one whose damage can't be seen until its
 turn. Nothing fails then, and another copy can take its place.
 
-**A receiver needs whole messages with undamaged values, whose numbers only go up.**
+**A receiver needs whole messages with undamaged values and numbers, and those numbers must only go
+up.** One flipped bit can put a reset's number far ahead. If the receiver goes on from there, it
+returns that record under the wrong number, and the real messages then fail as too old, even the
+resets. So if every line keeps failing as too old for longer than the slowest one lags, start a new
+receiver, as the example does.
 
 If a writer restarts at or before the last, you get a clash by the time that it sends the latest
 reset's number, or at once if it starts after that. Its messages may fail as too old until then. But
@@ -204,8 +221,9 @@ what's read.
 
 ## What's left to you
 - **Deliver whole, undamaged messages.** On TCP or in a file, put a length before each, as
-  `cursor.put_length_prefixed` does. There's no checksum on the values, so a flipped bit can give
-  wrong records until the next reset.
+  `cursor.put_length_prefixed` does. There's no checksum on the values or the sequence number. A
+  flipped bit can give a reader wrong records until the next reset. It can give a receiver wrong
+  records too, or stop it for good, so that you have to start a new one.
 - **Use a receiver if messages can be repeated or late.** To a reader, a repeat counts as a gap,
   unless it's a reset. That's read again, with any repeats that follow it in order, so records can
   come twice.
@@ -293,9 +311,10 @@ takes about 0.2 µs, and training on a million records about 4 s.
 - Fields that are saved as JSON read back as the same schema, with the same fingerprint.
 
 ### Where the proofs stop
-- Bytes that happen to be a sound reset or next message are read as one, and a reader or a receiver
-  may then be wrong until a real reset. They can come from a flipped bit, a second writer, or a
-  schema whose bitmap is of another size.
+- Bytes that happen to be a sound reset or next message are read as one, and a reader may then be
+  wrong until a real reset. A receiver may not recover even then, since it can refuse real resets as
+  too old or as a clash. Such bytes can come from a flipped bit, a second writer, or a schema whose
+  bitmap is of another size.
 - A negative sequence number, or a window or interval below 1, panics where you pass it. So check a
   sender's number before you skip through it.
 - A receiver that joins late can fill its window before any reset comes, and drop a message that

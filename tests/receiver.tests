@@ -179,6 +179,26 @@ test "damage that's only seen in its turn costs nothing but that copy" {
   expect receiver.receive(messages[2]) == written[2..]
 }
 
+// README.md gives this as a limit.
+test "a flipped bit in a reset's number makes real resets too old, until there's a new receiver" {
+  var writer = Writer.new(counter(), first_sequence: 100_000)
+  var messages = List.filled_by(401, n => writer.write([:int(101_000 + n)]))
+  messages[100][3] ^= 0x40
+
+  var receiver = Receiver.new(counter(), 10)
+  for n in 0..100 {
+    expect receiver.receive(messages[n]) == records([100_000 + n])
+  }
+
+  for bytes in messages[100..110] { expect receiver.receive(bytes) == [] }
+  expect receiver.receive(messages[110]) == [holding(624_388, 101_100)]
+  for bytes in messages[111..350] { expect receiver.receive(bytes) fails :too_old }
+
+  receiver = Receiver.new(counter(), 10)
+  for bytes in messages[350..400] { expect receiver.receive(bytes) == [] }
+  expect receiver.receive(messages[400]) == records([100_400])
+}
+
 // ## Skipping
 
 test "a skip still waits at a later gap" {
