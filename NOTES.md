@@ -45,9 +45,7 @@
   another schema.
 - A reader skips a message that's out of sequence once its number is read, so damage after that
   point isn't reported.
-- A receiver refuses a message on arrival if it would be damaged after any record at all. So the only
-  damage that waits for its turn is an ending that doesn't fit the value before it. Until that turn,
-  a sound copy of the message is a clash.
+- A receiver refuses a message on arrival if it would be damaged after any record at all.
 - A repeat of a held message doesn't change how long it has been held.
 - A run of missing numbers that passes 2^63 - 1 carries on from 0, as one run.
 - However large its window, a receiver forgets a returned message once that number is ahead again.

@@ -119,7 +119,9 @@ to 2^62 - 1 steps after the last, and otherwise *passed*. Before there's a last,
 | Any other, even a reset | It's held. If more than a window are then held, the receiver goes on from the nearest held reset, or if there's none, drops the message held longest. |
 
 A held message is dropped once its number is passed. So is one whose damage can't be seen until its
-turn. Nothing fails then, and another copy can take its place.
+turn, which is an ending that doesn't fit the value before it. Nothing fails then, and another copy
+can take its place, but only after that turn. A sound copy that comes while the damaged one is still
+held has other bytes, so it's a clash, and so is everything after it.
 
 **A receiver needs whole messages with undamaged values and numbers, and those numbers must only go
 up.** One flipped bit can put a reset's number far ahead. If the receiver goes on from there, it

@@ -180,6 +180,18 @@ test "damage that's only seen in its turn costs nothing but that copy" {
 }
 
 // README.md gives this as a limit.
+test "a sound copy is a clash while a damaged one waits for its turn" {
+  schema = Schema.new([Field { name: "path", kind: :text, rule: :ending }])
+  var writer = Writer.new(schema), receiver = Receiver.new(schema, 3)
+  messages = ["ab", "ac", "ad"].map(path => writer.write([:text(path)]))
+  drops_nine: List<u8> = [1, 4, 10, 1, 'd']  // This is numbered 2.
+
+  expect receiver.receive(messages[0]).size == 1 and receiver.receive(drops_nine) == []
+  expect receiver.receive(messages[2]) fails :clash
+  expect receiver.receive(messages[1]) fails :clash
+}
+
+// README.md gives this as a limit.
 test "a flipped bit in a reset's number makes real resets too old, until there's a new receiver" {
   var writer = Writer.new(counter(), first_sequence: 100_000)
   var messages = List.filled_by(401, n => writer.write([:int(101_000 + n)]))
