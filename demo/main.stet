@@ -17,6 +17,8 @@ fn trade(n: Int) -> List<Value> {
   ]
 }
 
+fn load_schema(saved: Str) -> Schema { Schema.new(json.decode<List<Field>>(saved)) }
+
 fn main() {
   untrained = Schema.new([
     Field { name: "id", kind: :int },
@@ -38,7 +40,7 @@ fn main() {
 
   // The reader needs the same schema, which can be sent to it as JSON.
   published = json.encode(schema.fields)
-  var reader = Reader.new(Schema.new(json.decode<List<Field>>(published)))
+  var reader = Reader.new(load_schema(published))
   var writer = Writer.new(schema, reset_every)
 
   for n in 0..12 {

@@ -18,3 +18,20 @@ test "the demo learns each rule, and its reader only yields after a reset" {
   for n, line in lines[6..] { expect line.ends_with("{trade(n)}") == [5, 6, 10, 11].has(n) }
   expect lines.size == 18
 }
+
+test "a saved schema with an unknown key is refused" {
+  saved = each(
+    `[{"name":"id","kind":"int","Rule":{"increment":1}}]`,
+    `[{"name":"id","kind":"int","rule":{"increment":1,"step":2}}]`,
+    `[{"name":"id","kind":"int","rule":{"default":{"int":1,"Int":2}}}]`,
+  )
+
+  expect load_schema(saved) fails json.Error { .. }
+}
+
+test "a saved schema loads with its rule, or with copy if it names none" {
+  expect load_schema(`[{"name":"id","kind":"int","rule":{"increment":1}}]`).fields
+    == [Field { name: "id", kind: :int, rule: :increment(1) }]
+  expect load_schema(`[{"name":"id","kind":"int"}]`).fields
+    == [Field { name: "id", kind: :int, rule: :copy }]
+}
