@@ -201,6 +201,32 @@ The previous value is the one in the record just before, and in a reset it count
 absent value, every rule but a default predicts another. A poor rule costs bytes, and never changes
 what's read.
 
+## Saving a schema
+Save `schema.fields` as JSON, and load it with `json.decode_strict`, which refuses an unknown key.
+Plain `json.decode` skips one, so `"Rule"` for `"rule"` would silently give copy.
+
+```stet
+import json
+import feeds/predictable { Field, Schema }
+
+fn load_schema(saved: Str) -> Schema { Schema.new(json.decode_strict<List<Field>>(saved)) }
+
+fn main() {
+  schema = Schema.new([Field { name: "id", kind: :int, rule: :increment(1) }])
+  saved = json.encode(schema.fields)
+  Console.print(saved)
+  Console.print("{load_schema(saved).fields[0].rule}")
+}
+```
+```text
+[{"name":"id","kind":"int","rule":{"increment":1}}]
+increment by 1
+```
+
+**Some tools round large numbers in JSON.** JavaScript's `JSON.parse`, for one, may change a default
+or a step beyond 2^53, such as a float's bits. The result can still load, but as another schema, and
+a reader then fails with `:other_schema`. So pass the saved text on as it is.
+
 ## Calls
 | Call | What it does |
 |-|-|
@@ -310,7 +336,8 @@ takes about 0.2 µs, and training on a million records about 4 s.
 **Schemas** (src/schema.stet and src/proved.stet)
 - `Schema.new` accepts just the fields whose names differ and whose rules suit their kinds.
 - Every schema's fingerprint, trained or not, is the CRC-32 of its names, kinds and rules, in order.
-- Fields that are saved as JSON read back as the same schema, with the same fingerprint.
+- Fields that are saved as JSON read back as the same schema, with the same fingerprint, whether or
+  not they're loaded strictly.
 
 ### Where the proofs stop
 - Bytes that happen to be a sound reset or next message are read as one, and a reader may then be
@@ -330,6 +357,7 @@ takes about 0.2 µs, and training on a million records about 4 s.
 - That the JSON, the fingerprints and the messages stay as they are from one version to the next.
   tests/saved.tests pins each rule with each kind, and tests/model.tests is a second, plain version
   of the format.
+- That loading a schema strictly refuses an unknown key (demo/main.tests).
 - Which failure is reported for a cut or otherwise damaged message, a bad record or a bad schema,
   and that damage such as bytes left over, a spare bit or invalid text is refused at all.
 - That a receiver gets going after it joins late or loses a message: which records are released by

@@ -17,7 +17,8 @@ fn trade(n: Int) -> List<Value> {
   ]
 }
 
-fn load_schema(saved: Str) -> Schema { Schema.new(json.decode<List<Field>>(saved)) }
+// Plain `decode` would skip a misspelled key, such as "Rule", and so load another schema.
+fn load_schema(saved: Str) -> Schema { Schema.new(json.decode_strict<List<Field>>(saved)) }
 
 fn main() {
   untrained = Schema.new([

@@ -10,6 +10,7 @@ fn expect_saved(kind: Kind, rule: Rule, kind_json: Str, rule_json: Str, fingerpr
   fields: List<Field> = [Field { name: "a", kind, rule }]
   expect json.encode(fields) == saved
   expect json.decode<List<Field>>(saved) == fields
+  expect json.decode_strict<List<Field>>(saved) == fields
   expect Schema.new(fields).fingerprint == fingerprint
 }
 
@@ -91,7 +92,7 @@ test "a saved schema still reads and writes a saved stream" {
     ]
     `
 
-  schema = Schema.new(json.decode<List<Field>>(saved))
+  schema = Schema.new(json.decode_strict<List<Field>>(saved))
   stream: List<(List<Value>, List<u8>)> = [
     (
       [:int(1), :text("X"), :int(5), :int(50), :bytes([7, 8])],
