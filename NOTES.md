@@ -1,12 +1,7 @@
 # Notes
 
 ## Open questions about the spec
-- **What follows a skip, if the next message isn't a reset?** It can't be read, since it depends on
-  a skipped one (rule 10), and the ticket's cases all skip to just before a reset. I take "carries
-  on" to mean that it's skipped too, whether it's held or arrives later, and so on up to a reset or
-  a gap. So with 3 to 6 held and a reset at 5, skipping through 2 returns 5 and 6. If 4 is missing,
-  the receiver waits for it, as it might be a reset. Holding 3 and 4 instead would leave the
-  receiver waiting with nothing missing.
+None.
 
 ## Rules that must always hold
 1. Every record that I write is read back exactly, whatever rules I chose.

@@ -295,7 +295,6 @@ test "a skip through a held number returns it, if a held reset leads to it" {
   expect_themselves(edit receiver, [8])
 }
 
-// This test and the next two are the cases behind the open question in NOTES.md.
 test "a skip carries on over held messages that can't be read, to a reset" {
   var receiver = Receiver.new(counter(), 10)
   expect_themselves(edit receiver, [0, 1])
