@@ -104,7 +104,8 @@ gave up, record 6: [1006]
 
 The *last* is the last record that the receiver returned. Numbers wrap, so one is *ahead* if it's 1
 to 2^62 - 1 steps after the last, and otherwise *passed*. Before there's a last, all are ahead. The
-*latest reset* is the last reset whose record it returned. The first row that fits a message applies.
+*latest reset* is the last reset whose record it returned. The first row that fits a message
+applies.
 
 | The message | What happens |
 |-|-|
@@ -112,7 +113,7 @@ to 2^62 - 1 steps after the last, and otherwise *passed*. Before there's a last,
 | The latest reset's number, with other bytes | It fails with `:clash` however old it is, since the writer has probably restarted. All that's held is dropped, and every later message fails with `:clash`, even a damaged one. |
 | A reset numbered after the latest reset, up to and including the last | It's a clash too, however old it is. |
 | Passed, and more than a window before the last | It fails with `:too_old`, and changes nothing. |
-| A number that's held or was returned, with other bytes | It's a clash too. |
+| A number that's held or was returned, with other bytes | It's a clash, as above. |
 | A repeat, a skipped number, or any other passed number | It's ignored. |
 | The first reset to arrive, or directly after the last | It's released, and so are the held messages that follow it without a gap. |
 | Directly after the skipped numbers | A reset is released in the same way. Any other can't be read, so it's skipped too, and the receiver carries on after it. |
