@@ -322,7 +322,7 @@ spec fn wins_ties(
   }
 }
 
-// The order of preference in NOTES.md, with the lowest first.
+// The order in which README.md settles a tie, with the lowest first.
 spec fn rank(rule: Rule) -> Int {
   match rule {
     :copy => 0
