@@ -2,6 +2,7 @@
 
 import predictable { Numbered, Receiver, Schema, Sequence, Writer }
 import random { Rng }
+import ./helpers { Sent, records_of }
 import ./samples
 
 type FieldCount = Int where 0 <= it <= 18
@@ -11,19 +12,10 @@ type SmallWindow = Int where 1 <= it <= 6
 // What happens next. A message is picked by how far it is from the one that's due.
 type Step = deliver(i8) | cut(i8, u8) | lose | give_up | skip(i8)
 
-data Stream { schema: Schema, messages: List<List<u8>>, records: List<Numbered> }
-
 // The numbers wrap at the fourth message.
-fn stream(edit rng: Rng, width: FieldCount, interval: Interval, count: Size) -> Stream {
-  schema = samples.schema(edit rng, width)
+fn drawn(edit rng: Rng, schema: Schema, interval: Interval, count: Size) -> List<Sent> {
   var writer = Writer.new(schema, interval, first_sequence: Int.max_value() - 2)
-  var messages = List<List<u8>>(), records = List<Numbered>()
-  for record in samples.records(edit rng, schema, count) {
-    records.push(Numbered { sequence: writer.next_sequence, record })
-    messages.push(writer.write(record))
-  }
-
-  Stream { schema, messages, records }
+  helpers.written(edit writer, samples.records(edit rng, schema, count))
 }
 
 test "records are exact and in order, and only a reset follows a gap" (
@@ -34,16 +26,18 @@ test "records are exact and in order, and only a reset follows a gap" (
   steps: List<Step>,
 ) {
   var rng = random.new(seed)
-  Stream { schema, messages, records } = stream(edit rng, width, interval, steps.size)
+  schema = samples.schema(edit rng, width)
+  stream = drawn(edit rng, schema, interval, steps.size)
+  records = records_of(stream)
   var receiver = Receiver.new(schema, window), returned = List<Numbered>()
   for due, step in steps {
     match step {
       :deliver(offset) => {
-        bytes = messages[(due + offset % 8).floor_mod(steps.size)]
+        bytes = stream[(due + offset % 8).floor_mod(steps.size)].bytes
         returned += receiver.receive(bytes) catch :too_old { [] }
       }
       :cut(offset, size) => {
-        bytes = messages[(due + offset % 8).floor_mod(steps.size)]
+        bytes = stream[(due + offset % 8).floor_mod(steps.size)].bytes
         expect receiver.receive(bytes[..Int(size) % bytes.size]) fails :truncated
       }
       :lose => {}
@@ -81,18 +75,20 @@ fn orders(count: Size, window: SmallWindow) -> List<List<Int>> {
 test "every order that the window allows gives every record from the first reset to arrive" {
   (window, interval, has_second_line) = (each(1, 2, 3), each(1, 2, 3, 9), each(false, true))
   var rng = random.new(1)
-  Stream { schema, messages, records } = stream(edit rng, 3, interval, 7)
+  schema = samples.schema(edit rng, 3)
+  stream = drawn(edit rng, schema, interval, 7)
+  records = records_of(stream)
   for order in orders(7, window) {
     first_reset = order.first_where(n => n % interval == 0) else panic("message 0 is a reset")
     var receiver = Receiver.new(schema, window), returned = List<Numbered>()
     for at, n in order {
-      returned += receiver.receive(messages[n]) catch :too_old {
+      returned += receiver.receive(stream[n].bytes) catch :too_old {
         expect n < first_reset
         []
       }
 
       if has_second_line {
-        expect (receiver.receive(messages[order[at / 2]]) catch :too_old { [] }) == []
+        expect (receiver.receive(stream[order[at / 2]].bytes) catch :too_old { [] }) == []
       }
     }
 
@@ -106,12 +102,14 @@ test "skipping what's gone loses only the records that depend on it" (
   interval: Interval,
 ) {
   var rng = random.new(seed)
-  Stream { schema, messages, records } = stream(edit rng, 3, interval, 30)
+  schema = samples.schema(edit rng, 3)
+  stream = drawn(edit rng, schema, interval, 30)
+  records = records_of(stream)
   is_gone = List.filled_by(30, n => 0 < n < 29 and rng.below(6) == 0)
   var receiver = Receiver.new(schema, window: 30), returned = List<Numbered>()
   for n in 0..30 {
     is_late = 0 < n < 29 and rng.below(3) == 0
-    if not is_gone[n] and not is_late { returned += receiver.receive(messages[n]) }
+    if not is_gone[n] and not is_late { returned += receiver.receive(stream[n].bytes) }
   }
 
   var asked = Set<Int>()
@@ -122,7 +120,7 @@ test "skipping what's gone loses only the records that depend on it" (
     returned += if is_gone[n] {
       receiver.skip_through(run.first)
     } else {
-      receiver.receive(messages[n])
+      receiver.receive(stream[n].bytes)
     }
   }
 
@@ -141,10 +139,11 @@ test "messages with any bytes changed never crash a receiver" (
   changes: List<(u8, u8, List<u8>)>,
 ) {
   var rng = random.new(seed)
-  Stream { schema, messages, .. } = stream(edit rng, width, 3, 12)
+  schema = samples.schema(edit rng, width)
+  stream = drawn(edit rng, schema, 3, 12)
   var receiver = Receiver.new(schema, window)
   for (pick, place, noise) in changes {
-    bytes = messages[Int(pick) % messages.size]
+    bytes = stream[Int(pick) % stream.size].bytes
     at = Int(place) % bytes.size
     changed = concat([bytes[..at], noise, bytes[min(at + noise.size, bytes.size)..]])
     _ = receiver.receive(changed) catch _ {}

@@ -3,26 +3,11 @@
 
 import predictable { BadSequence, Field, Numbered, Receiver, Schema, Sequence, Value, Writer }
 import random { Rng }
+import ./helpers { Sent, counter, counting, expect_nothing, expect_themselves, reset_at }
 import ./samples
 
-fn counter(name: Str = "id") -> Schema {
-  Schema.new([Field { name, kind: :int, rule: :increment(1) }])
-}
-
-data Sent { bytes: List<u8>, numbered: Numbered }
-
-fn Sent.by(edit writer: Writer, record: [Value]) -> Sent {
-  numbered = Numbered { sequence: writer.next_sequence, record }
-  Sent { bytes: writer.write(record), numbered }
-}
-
-fn written(base: Int, first: Sequence = 0) -> List<Sent> {
-  var writer = Writer.new(counter(), first_sequence: first)
-  List.filled_by(251, n => Sent.by(edit writer, [:int(base + n)]))
-}
-
-fn expect_themselves(edit receiver: Receiver, messages: [Sent]) {
-  for sent in messages { expect receiver.receive(sent.bytes) == [sent.numbered] }
+fn stream(base: Int, first: Sequence = 0) -> List<Sent> {
+  counting(base, count: 251, reset_every: 100, first: first)
 }
 
 fn receiver_after(messages: [Sent]) -> Receiver {
@@ -32,38 +17,37 @@ fn receiver_after(messages: [Sent]) -> Receiver {
 }
 
 test "a late restart from 0 clashes at the latest reset" {
-  var receiver = receiver_after(written(1000)[..150])
-  later = written(5000)
+  var receiver = receiver_after(stream(1000)[..150])
+  later = stream(5000)
   for sent in later[..100] { expect receiver.receive(sent.bytes) fails :too_old }
   for sent in later[100..201] { expect receiver.receive(sent.bytes) fails :clash }
   expect receiver.give_up() == [] and receiver.missing() == []
 }
 
 test "a restart from a stale number clashes at once" {
-  var receiver = receiver_after(written(1000)[..150])
+  var receiver = receiver_after(stream(1000)[..150])
   first = each(100, 101, 120, 149)
-  expect receiver.receive(written(5000 + first, first)[0].bytes) fails :clash
+  expect receiver.receive(stream(5000 + first, first)[0].bytes) fails :clash
 }
 
 test "a slow line still does no harm" {
-  earlier = written(1000)
+  earlier = stream(1000)
   var receiver = receiver_after(earlier[..150])
   for n in [0, 100, 120] { expect receiver.receive(earlier[n].bytes) fails :too_old }
   for n in [139, 149] { expect receiver.receive(earlier[n].bytes) == [] }
 
-  reset = written(5000)[100].bytes
+  reset = stream(5000)[100].bytes
   expect receiver.receive(reset[..reset.size - 1]) fails :truncated
-  var foreign = Writer.new(counter("other"), first_sequence: 100)
-  expect receiver.receive(foreign.write([:int(5100)])) fails :other_schema
+  expect receiver.receive(reset_at(100, 5100, counter("other"))) fails :other_schema
   expect_themselves(edit receiver, earlier[150..151])
 }
 
 test "only the latest reset counts, however it was reached" {
-  (earlier, later) = (written(1000), written(5000))
+  (earlier, later) = (stream(1000), stream(5000))
   var receiver = receiver_after(earlier[..50])
-  for sent in earlier[200..205] { expect receiver.receive(sent.bytes) == [] }
+  expect_nothing(edit receiver, earlier[200..205])
   released = if each(false, true) { receiver.skip_through(199) } else { receiver.give_up() }
-  expect released == earlier[200..205].map(sent => sent.numbered)
+  expect released == helpers.records_of(earlier[200..205])
   expect_themselves(edit receiver, earlier[205..250])
 
   for n in [0, 100] { expect receiver.receive(later[n].bytes) fails :too_old }
@@ -72,27 +56,26 @@ test "only the latest reset counts, however it was reached" {
 }
 
 test "a restart clashes when the numbers have wrapped since the latest reset" {
-  earlier = written(1000, Int.max_value() - 1)[..50]
+  earlier = stream(1000, Int.max_value() - 1)[..50]
   expect earlier[49].numbered.sequence == 47
   var receiver = receiver_after(earlier)
-  expect receiver.receive(written(5000)[0].bytes) fails :clash
+  expect receiver.receive(stream(5000)[0].bytes) fails :clash
 }
 
 // README.md gives this as a limit.
 test "a restart misleads if the message that would show it is lost, the same or another schema's" {
-  (earlier, later) = (written(1000), written(5000))
+  (earlier, later) = (stream(1000), stream(5000))
   var receiver = receiver_after(earlier[..150])
   match each("lost", "the same", "another schema's") {
     "the same" => expect receiver.receive(earlier[100].bytes) fails :too_old
     "another schema's" => {
-      var foreign = Writer.new(counter("other"), first_sequence: 100)
-      expect receiver.receive(foreign.write([:int(5100)])) fails :other_schema
+      expect receiver.receive(reset_at(100, 5100, counter("other"))) fails :other_schema
     }
     else => {}
   }
 
   for sent in later[101..139] { expect receiver.receive(sent.bytes) fails :too_old }
-  for sent in later[139..150] { expect receiver.receive(sent.bytes) == [] }
+  expect_nothing(edit receiver, later[139..150])
   expect receiver.receive(later[150].bytes) == [earlier[150].numbered]
 }
 
@@ -105,8 +88,8 @@ fn by_difference() -> Schema {
 // The old writer's 0 to 49, and then the new one's 0 to 119, which hold 5000 + 2n.
 fn restarted_after_49() -> List<Sent> {
   var earlier = Writer.new(by_difference()), later = Writer.new(by_difference())
-  List.filled_by(50, n => Sent.by(edit earlier, [:int(1000 + n)]))
-    + List.filled_by(120, n => Sent.by(edit later, [:int(5000 + 2 * n)]))
+  helpers.written(edit earlier, List.filled_by(50, n => List.filled(1, Value.int(1000 + n))))
+    + helpers.written(edit later, List.filled_by(120, n => List.filled(1, Value.int(5000 + 2 * n))))
 }
 
 // The indexes that arrive, if line B is three messages behind line A.
@@ -122,7 +105,7 @@ test "a receiver that's started when the slower line brings the new 0 returns ev
 
   var receiver = Receiver.new(by_difference(), window: 100), returned = List<Numbered>()
   for n in from_line_b { returned += receiver.receive(sent[n].bytes) }
-  expect returned == sent[50..].map(message => message.numbered)
+  expect returned == helpers.records_of(sent[50..])
 }
 
 // This is why README.md says to wait.
@@ -147,7 +130,8 @@ type Interval = Int where 1 <= it <= 40
 type SmallWindow = Int where 1 <= it <= 6
 
 fn drawn(edit rng: Rng, take writer: Writer, count: Size) -> List<Sent> {
-  samples.records(edit rng, writer.schema, count).map(record => Sent.by(edit writer, record))
+  records = samples.records(edit rng, writer.schema, count)
+  helpers.written(edit writer, records)
 }
 
 // Messages are lost, late and repeated, and the caller sometimes gives up or skips. Returns the

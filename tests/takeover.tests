@@ -3,6 +3,7 @@
 
 import predictable { Field, Reader, Rule, Schema, Value, Writer }
 import random
+import ./helpers
 import ./samples
 
 type FieldCount = Int where 0 <= it <= 18
@@ -10,19 +11,6 @@ type Interval = Int where 1 <= it <= 9
 
 // Which message arrives: the one that was written after the last to arrive, or any other.
 type Arrival = next | pick(u8)
-
-data Sent { message: List<u8>, record: List<Value>, fingerprint: u32, is_reset: Bool }
-
-fn send(edit writer: Writer, records: [List<Value>]) -> List<Sent> {
-  var sent = List<Sent>()
-  for i, record in records {
-    is_reset = i % writer.reset_every == 0
-    message = writer.write(record)
-    sent.push(Sent { message, record, fingerprint: writer.schema.fingerprint, is_reset })
-  }
-
-  sent
-}
 
 test "a writer that carries on the numbers never misleads a reader of either schema" (
   seed: u64,
@@ -36,9 +24,9 @@ test "a writer that carries on the numbers never misleads a reader of either sch
   (earlier, later) = (samples.records(edit rng, schema, 6), samples.records(edit rng, schema, 6))
   new_schema = if is_retrained { predictable.train(schema, later, interval) } else { schema }
 
-  var writer = Writer.new(schema, interval), sent = send(edit writer, earlier)
+  var writer = Writer.new(schema, interval), sent = helpers.written(edit writer, earlier)
   writer = Writer.new(new_schema, interval, first_sequence: writer.next_sequence)
-  sent += send(edit writer, later)
+  sent += helpers.written(edit writer, later)
 
   for own in [schema, new_schema] {
     var reader = Reader.new(own), n = -1, has_yielded = false
@@ -48,11 +36,11 @@ test "a writer that carries on the numbers never misleads a reader of either sch
       is_own = sent[n].fingerprint == own.fingerprint
       is_due = is_own and (sent[n].is_reset or (has_yielded and n == last + 1))
       if is_due {
-        expect reader.read(sent[n].message) == sent[n].record and reader.sequence == n
+        expect reader.read(sent[n].bytes) == sent[n].numbered.record and reader.sequence == n
       } else if sent[n].is_reset {
-        expect reader.read(sent[n].message) fails :other_schema
+        expect reader.read(sent[n].bytes) fails :other_schema
       } else {
-        expect reader.read(sent[n].message) is none
+        expect reader.read(sent[n].bytes) is none
       }
 
       has_yielded = is_due
