@@ -3,11 +3,7 @@
 import predictable { Numbered, Receiver, Schema, Sequence, Writer }
 import random { Rng }
 import ./helpers { Sent, records_of }
-import ./samples
-
-type FieldCount = Int where 0 <= it <= 18
-type Interval = Int where 1 <= it <= 9
-type SmallWindow = Int where 1 <= it <= 6
+import ./samples { FieldCount, Interval, SmallWindow }
 
 // What happens next. A message is picked by how far it is from the one that's due.
 type Step = deliver(i8) | cut(i8, u8) | lose | give_up | skip(i8)

@@ -4,7 +4,7 @@
 import predictable { BadSequence, Field, Numbered, Receiver, Schema, Sequence, Value, Writer }
 import random { Rng }
 import ./helpers { Sent, counter, counting, expect_nothing, expect_themselves, reset_at }
-import ./samples
+import ./samples { SmallWindow }
 
 fn stream(base: Int, first: Sequence = 0) -> List<Sent> {
   counting(base, count: 251, reset_every: 100, first: first)
@@ -125,9 +125,8 @@ test "a receiver that's started at the clash reads the old writer's late message
 
 // ## Any restart
 
-type FieldCount = Int where 0 <= it <= 3
-type Interval = Int where 1 <= it <= 40
-type SmallWindow = Int where 1 <= it <= 6
+type FewFields = Int where 0 <= it <= 3
+type LongInterval = Int where 1 <= it <= 40  // The latest reset can be far outside the window.
 
 fn drawn(edit rng: Rng, take writer: Writer, count: Size) -> List<Sent> {
   records = samples.records(edit rng, writer.schema, count)
@@ -154,9 +153,9 @@ fn deliver_badly(edit rng: Rng, edit receiver: Receiver, messages: [Sent]) -> Li
 
 test "a restart gives a clash before any record, unless it sends the latest reset again" (
   seed: u64,
-  width: FieldCount,
-  old_interval: Interval,
-  new_interval: Interval,
+  width: FewFields,
+  old_interval: LongInterval,
+  new_interval: LongInterval,
   window: SmallWindow,
 ) {
   var rng = random.new(seed)

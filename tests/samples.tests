@@ -4,6 +4,10 @@
 import predictable { Field, Kind, Rule, Schema, Value }
 import random { Rng }
 
+pub type FieldCount = Int where 0 <= it <= 18  // That's a bitmap of up to three bytes.
+pub type Interval = Int where 1 <= it <= 9
+pub type SmallWindow = Int where 1 <= it <= 6
+
 pub fn values(kind: Kind) -> List<Value> {
   numbers = [0, 1, 2, 3, -1, 63, 64, -63, -64, 9000, 9001, 9002, Int.min_value(), Int.max_value()]
   long = "x".repeat(126)

@@ -3,10 +3,7 @@
 import predictable { Field, Reader, Schema, Sequence, Value, Writer }
 import random
 import ./model
-import ./samples
-
-type FieldCount = Int where 0 <= it <= 18
-type Interval = Int where 1 <= it <= 9
+import ./samples { FieldCount, Interval }
 
 // What happens to the next record. `replay` also delivers an earlier message, just before it.
 type Step = deliver | lose | request_reset | replay(u8) | join

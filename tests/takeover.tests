@@ -4,10 +4,7 @@
 import predictable { Field, Reader, Rule, Schema, Value, Writer }
 import random
 import ./helpers
-import ./samples
-
-type FieldCount = Int where 0 <= it <= 18
-type Interval = Int where 1 <= it <= 9
+import ./samples { FieldCount, Interval }
 
 // Which message arrives: the one that was written after the last to arrive, or any other.
 type Arrival = next | pick(u8)

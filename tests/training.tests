@@ -4,7 +4,7 @@ import predictable { BadSample, Field, Kind, Rule, Schema, Value, Writer, costs,
 import random
 import ./samples
 
-type Interval = Int where 1 <= it <= 12
+type TrainingInterval = Int where 1 <= it <= 12
 type RecordCount = Int where 0 <= it <= 24
 
 fn single(kind: Kind, rule: Rule = :copy) -> Schema {
@@ -29,7 +29,11 @@ test "a field costs only the bytes that are sent for it" {
   expect costs(single(:int, :increment(1)), sample, reset_every: 2) == [4]
 }
 
-test "the costs add up to what a writer sends" (seed: u64, count: RecordCount, interval: Interval) {
+test "the costs add up to what a writer sends" (
+  seed: u64,
+  count: RecordCount,
+  interval: TrainingInterval,
+) {
   var rng = random.new(seed)
   schema = samples.schema(edit rng, 8)
   sample = samples.records(edit rng, schema, count)
@@ -130,7 +134,7 @@ test "of two defaults or two steps that tie, the one that the sample shows first
   expect_preferred(:int, numbers([1, 2, 3, 5, 7]), :increment(1), :increment(2), :copy)
 }
 
-test "training again changes nothing" (seed: u64, count: RecordCount, interval: Interval) {
+test "training again changes nothing" (seed: u64, count: RecordCount, interval: TrainingInterval) {
   var rng = random.new(seed)
   schema = samples.schema(edit rng, 4)
   sample = samples.records(edit rng, schema, count)
@@ -138,7 +142,11 @@ test "training again changes nothing" (seed: u64, count: RecordCount, interval: 
   expect train(trained, sample, interval) == trained
 }
 
-test "no other rule makes a writer send less" (seed: u64, count: RecordCount, interval: Interval) {
+test "no other rule makes a writer send less" (
+  seed: u64,
+  count: RecordCount,
+  interval: TrainingInterval,
+) {
   var rng = random.new(seed)
   schema = samples.schema(edit rng, 2)
   sample = samples.records(edit rng, schema, count)
