@@ -9,11 +9,11 @@ fn holds_for(arrivals: [Arrival], first: Sequence = 0) -> Bool {
 }
 
 // The proof would also hold if no stream could meet its conditions, so here are some that do.
-test "the law applies to a real stream" {
+test "stream_is_read_exactly applies to a real stream" {
   expect holds_for([1, 3, 4, 6, 7, 8, 0, 1, 1].map(n => Arrival.whole(n)), Int.max_value())
 }
 
-test "the law applies with something else among the messages" {
+test "stream_is_read_exactly applies with something else among the messages" {
   intruder = each(
     Arrival.cut_short(1, 1),
     Arrival.cut_short(3, 99),

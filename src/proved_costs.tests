@@ -6,7 +6,7 @@ fn schema_with(id: schema.Rule, venue: schema.Rule) -> Schema {
 }
 
 // The proofs would also hold if no sample could meet their conditions, so here is one that does.
-test "the laws apply to a real sample" {
+test "costs_are_what_is_sent and trained_stream_is_shortest apply to a real sample" {
   sample: List<List<Value>> = List.filled_by(5, n => [Value.int(1000 + n), Value.text("Oslo")])
   (plain, rival) = (schema_with(:copy, :copy), schema_with(:difference, :ending))
   _ = costs_are_what_is_sent(plain, sample, 3, 0)

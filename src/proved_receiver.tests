@@ -10,7 +10,7 @@ fn entries() -> List<Entry> {
 }
 
 // A proof would also hold if no stream could meet its conditions, so here are some that do.
-test "the law of order applies to a real stream" {
+test "records_are_exact_and_in_order applies to a real stream" {
   events: List<Event> = [
     :whole(1),
     :whole(0),
@@ -26,12 +26,12 @@ test "the law of order applies to a real stream" {
   expect records_are_exact_and_in_order(counter(), 3, Int.max_value(), entries(), 2, events)
 }
 
-test "the law of completeness applies to a real stream" {
+test "every_record_is_returned applies to a real stream" {
   arrivals: List<Size> = [1, 3, 0, 2, 3, 5, 6, 4, 1, 8, 7, 8]
   expect every_record_is_returned(counter(), 3, Int.max_value(), entries(), 2, arrivals)
 }
 
-test "the law of restarts applies to a real stream" {
+test "restart_gives_a_clash applies to a real stream" {
   events = List.filled_by(7, n => Event.whole(n))
   later = List.filled_by(9, n => Entry { record: [:int(5000 + n)], requests_reset: false })
   restart = Restart { reset_every: 100, first: each(0..7), entries: later }

@@ -1,5 +1,5 @@
 // A receiver, through the package's public names, in cases that are worked by hand. A message or a
-// record is named by its number.
+// record is named by its number. Restarts are in restart.tests.
 
 import predictable { Field, Numbered, Receiver, Schema, Sequence, Value, Writer }
 import ./helpers { Sent, counter, counting, expect_nothing, expect_themselves, reset_at }
@@ -84,25 +84,6 @@ test "damage" {
   expect receiver.receive(reset_at(1, 1001, counter("other"))) fails :other_schema
   expect missing(receiver) == [(1, 1)]
   expect receiver.receive(bytes_of(1)) == records([1, 2])
-}
-
-test "a restart from 0 is a clash, and so is all that follows" {
-  var receiver = Receiver.new(counter(), 3)
-  second = stream(5000)
-  expect_themselves(edit receiver, sent([0, 1, 2]))
-  expect receiver.receive(second[0].bytes) fails :clash
-  for bytes in [bytes_of(3), second[3].bytes, second[5].bytes, List<u8>()] {
-    expect receiver.receive(bytes) fails :clash
-  }
-
-  expect receiver.give_up() == [] and missing(receiver) == []
-}
-
-test "a restart from 0 is still a clash once the window has moved on" {
-  var receiver = Receiver.new(counter(), 3)
-  expect_themselves(edit receiver, sent([0, 1, 2, 3, 4]))
-  expect receiver.receive(stream(5000)[0].bytes) fails :clash
-  expect receiver.receive(bytes_of(5)) fails :clash
 }
 
 test "wrapping, and a writer that takes over" {

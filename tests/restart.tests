@@ -1,7 +1,7 @@
 // A writer restarts from numbers that the stream has already used. Unless a test says otherwise,
 // the old writer's record n holds 1000 + n, the new one's holds 5000 + n, and both reset every 100.
 
-import predictable { BadSequence, Field, Numbered, Receiver, Schema, Sequence, Value, Writer }
+import predictable { BadSequence, Field, Numbered, Receiver, Rule, Schema, Sequence, Value, Writer }
 import random { Rng }
 import ./helpers { Sent, counter, counting, expect_nothing, expect_themselves, reset_at }
 import ./samples { SmallWindow }
@@ -10,10 +10,29 @@ fn stream(base: Int, first: Sequence = 0) -> List<Sent> {
   counting(base, count: 251, reset_every: 100, first: first)
 }
 
-fn receiver_after(messages: [Sent]) -> Receiver {
-  var receiver = Receiver.new(counter(), window: 10)
+fn receiver_after(messages: [Sent], window: predictable.Window = 10) -> Receiver {
+  var receiver = Receiver.new(counter(), window)
   expect_themselves(edit receiver, messages)
   receiver
+}
+
+test "a restart from 0 is a clash, and so is all that follows" {
+  earlier = counting(1000, count: 6, reset_every: 5)
+  later = counting(5000, count: 6, reset_every: 5)
+  var receiver = receiver_after(earlier[..3], window: 3)
+  expect receiver.receive(later[0].bytes) fails :clash
+  for bytes in [earlier[3].bytes, later[3].bytes, later[5].bytes, List<u8>()] {
+    expect receiver.receive(bytes) fails :clash
+  }
+
+  expect receiver.give_up() == [] and receiver.missing() == []
+}
+
+test "a restart from 0 is still a clash once the window has moved on" {
+  earlier = counting(1000, count: 6, reset_every: 5)
+  var receiver = receiver_after(earlier[..5], window: 3)
+  expect receiver.receive(stream(5000)[0].bytes) fails :clash
+  expect receiver.receive(earlier[5].bytes) fails :clash
 }
 
 test "a late restart from 0 clashes at the latest reset" {
@@ -62,21 +81,35 @@ test "a restart clashes when the numbers have wrapped since the latest reset" {
   expect receiver.receive(stream(5000)[0].bytes) fails :clash
 }
 
+// What becomes of the new writer's 100, which has the latest reset's number.
+type Fate = lost | same_bytes | other_schema
+
 // README.md gives this as a limit.
 test "a restart misleads if the message that would show it is lost, the same or another schema's" {
   (earlier, later) = (stream(1000), stream(5000))
   var receiver = receiver_after(earlier[..150])
-  match each("lost", "the same", "another schema's") {
-    "the same" => expect receiver.receive(earlier[100].bytes) fails :too_old
-    "another schema's" => {
+  match each(Fate.all) {
+    :lost => {}
+    :same_bytes => expect receiver.receive(earlier[100].bytes) fails :too_old
+    :other_schema => {
       expect receiver.receive(reset_at(100, 5100, counter("other"))) fails :other_schema
     }
-    else => {}
   }
 
   for sent in later[101..139] { expect receiver.receive(sent.bytes) fails :too_old }
   expect_nothing(edit receiver, later[139..150])
   expect receiver.receive(later[150].bytes) == [earlier[150].numbered]
+}
+
+// This is why README.md asks for a higher `first_sequence` after a restart.
+test "a writer that starts again from 0 can send the very bytes of a reader's next message" {
+  (rule, misread) = each((Rule.difference, 1001), (Rule.copy, 6001))
+  var newcomer = Writer.new(Schema.new([Field { name: "cents", kind: :int, rule }]))
+  _ = newcomer.write([:int(5000)])  // This reset is lost.
+
+  var writer = Writer.new(Schema.new([Field { name: "cents", kind: :int, rule: :difference }]))
+  _ = writer.write([:int(1000)])
+  expect newcomer.write([:int(5001)]) == writer.write([:int(misread)])
 }
 
 // ## Starting a new receiver

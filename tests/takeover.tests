@@ -1,7 +1,7 @@
-// A second writer takes over a stream, after a restart or with retrained rules. The stream's law is
-// about one writer, so no proof covers that.
+// A second writer takes over a stream and carries on its numbers, with the same rules or retrained
+// ones. `stream_is_read_exactly` is about one writer, so no proof covers that.
 
-import predictable { Field, Reader, Rule, Schema, Value, Writer }
+import predictable { Reader, Writer }
 import random
 import ./helpers
 import ./samples { FieldCount, Interval }
@@ -43,15 +43,4 @@ test "a writer that carries on the numbers never misleads a reader of either sch
       has_yielded = is_due
     }
   }
-}
-
-// This is why README.md asks for a higher `first_sequence` after a restart.
-test "a writer that starts again from 0 can send the very bytes of a reader's next message" {
-  (rule, misread) = each((Rule.difference, 1001), (Rule.copy, 6001))
-  var newcomer = Writer.new(Schema.new([Field { name: "cents", kind: :int, rule }]))
-  _ = newcomer.write([:int(5000)])  // This reset is lost.
-
-  var writer = Writer.new(Schema.new([Field { name: "cents", kind: :int, rule: :difference }]))
-  _ = writer.write([:int(1000)])
-  expect newcomer.write([:int(5001)]) == writer.write([:int(misread)])
 }
