@@ -5,7 +5,7 @@ import predictable { Field, Numbered, Receiver, ResetInterval, Schema, Sequence,
 // One message of a written stream, and what went into it.
 pub data Sent { bytes: List<u8>, numbered: Numbered, is_reset: Bool, fingerprint: u32 }
 
-// What a writer sends for these records. It has to be new, since its resets are counted from here.
+// What a writer sends for these records. Its next message has to be a reset.
 pub fn written(edit writer: Writer, records: [List<Value>]) -> List<Sent> {
   var stream = List<Sent>()
   for n, record in records {
@@ -48,4 +48,12 @@ pub fn expect_themselves(edit receiver: Receiver, messages: [Sent]) {
 
 pub fn expect_nothing(edit receiver: Receiver, messages: [Sent]) {
   for sent in messages { expect receiver.receive(sent.bytes) == [] }
+}
+
+// The expectations above take a record's number from the writer, so this pins it.
+test "a counting stream is numbered from its first message, and counts up from its base" {
+  first = each(0, 100)
+  for n, sent in counting(1000, count: 16, reset_every: 5, first: first) {
+    expect sent.numbered == Numbered { sequence: first + n, record: [:int(1000 + n)] }
+  }
 }

@@ -1,7 +1,7 @@
 // A receiver, through the package's public names, in cases that are worked by hand. A message or a
 // record is named by its number. Restarts are in restart.tests.
 
-import predictable { Field, Numbered, Receiver, Schema, Sequence, Value, Writer }
+import predictable { Field, Numbered, Reader, Receiver, Schema, Sequence, Value, Writer }
 import ./helpers { Sent, counter, counting, expect_nothing, expect_themselves, reset_at }
 
 const largest = Int.max_value()
@@ -84,6 +84,42 @@ test "damage" {
   expect receiver.receive(reset_at(1, 1001, counter("other"))) fails :other_schema
   expect missing(receiver) == [(1, 1)]
   expect receiver.receive(bytes_of(1)) == records([1, 2])
+}
+
+test "damage out of sequence is a gap to a reader, but a failure to a receiver" {
+  var reader = Reader.new(counter()), receiver = Receiver.new(counter(), 10)
+  expect reader.read(bytes_of(0)) is some([:int(1000)])
+  expect reader.read(bytes_of(2) + [0]) is none
+  expect reader.read(bytes_of(1)) is none
+
+  expect_themselves(edit receiver, sent([0]))
+  expect receiver.receive(bytes_of(2) + [0]) fails :trailing_bytes
+  expect receiver.receive(bytes_of(1)) == [holding(1, 1001)]
+}
+
+test "giving up goes on from a requested reset, and from the one an interval later" {
+  var writer = Writer.new(counter(), reset_every: 5), receiver = Receiver.new(counter(), 10)
+  rows = List.filled_by(9, n => List.filled(1, Value.int(1000 + n)))
+  var messages = helpers.written(edit writer, rows[..3])
+  writer.reset()
+  messages += helpers.written(edit writer, rows[3..])
+
+  expect_themselves(edit receiver, messages[..1])
+  expect_nothing(edit receiver, [3, 4, 6, 8].map(n => messages[n]))
+  expect missing(receiver) == [(1, 2), (5, 1), (7, 1)]
+  expect receiver.give_up() == records([3, 4, 8])
+  expect missing(receiver) == []
+}
+
+test "records with no fields are still put in order" {
+  var writer = Writer.new(Schema.new([]), reset_every: 5)
+  var receiver = Receiver.new(Schema.new([]), 10)
+  messages = helpers.written(edit writer, [[], [], []])
+  expect messages.map(message => message.bytes) == [[1, 0, 0, 0, 0], [2], [4]]
+  expect receiver.receive(messages[0].bytes) == [Numbered { sequence: 0, record: [] }]
+  expect receiver.receive(messages[2].bytes) == [] and missing(receiver) == [(1, 1)]
+  expect receiver.receive(messages[1].bytes)
+    == [Numbered { sequence: 1, record: [] }, Numbered { sequence: 2, record: [] }]
 }
 
 test "wrapping, and a writer that takes over" {

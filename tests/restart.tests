@@ -74,6 +74,18 @@ test "only the latest reset counts, however it was reached" {
   expect receiver.receive(later[200].bytes) fails :clash
 }
 
+test "a full window sets the latest reset" {
+  earlier = counting(1000, count: 9, reset_every: 5)
+  later = counting(5000, count: 6, reset_every: 5)
+  var receiver = receiver_after(earlier[..1], window: 2)
+  expect_nothing(edit receiver, earlier[5..7])
+  expect receiver.receive(earlier[7].bytes) == helpers.records_of(earlier[5..8])
+  expect_themselves(edit receiver, earlier[8..])
+  expect receiver.receive(earlier[5].bytes) fails :too_old
+  expect receiver.receive(later[0].bytes) fails :too_old
+  expect receiver.receive(later[5].bytes) fails :clash
+}
+
 test "a restart clashes when the numbers have wrapped since the latest reset" {
   earlier = stream(1000, Int.max_value() - 1)[..50]
   expect earlier[49].numbered.sequence == 47

@@ -1,9 +1,9 @@
 // A second writer takes over a stream and carries on its numbers, with the same rules or retrained
 // ones. `stream_is_read_exactly` is about one writer, so no proof covers that.
 
-import predictable { Reader, Writer }
+import predictable { Field, Numbered, Reader, Receiver, Run, Schema, Writer }
 import random
-import ./helpers
+import ./helpers { counter, counting, expect_nothing, expect_themselves }
 import ./samples { FieldCount, Interval }
 
 // Which message arrives: the one that was written after the last to arrive, or any other.
@@ -43,4 +43,23 @@ test "a writer that carries on the numbers never misleads a reader of either sch
       has_yielded = is_due
     }
   }
+}
+
+test "a receiver refuses a retrained writer, and one with the new schema reads it" {
+  retrained = Schema.new([Field { name: "id", kind: :int, rule: :difference }])
+  var writer = Writer.new(retrained, reset_every: 5, first_sequence: 3)
+  later = helpers.written(edit writer, [[:int(1003)], [:int(1004)]])
+
+  var receiver = Receiver.new(counter(), window: 10)
+  expect_themselves(edit receiver, counting(1000, count: 3, reset_every: 5))
+  expect receiver.receive(later[0].bytes) fails :other_schema
+  expect_nothing(edit receiver, later[1..])
+  expect receiver.give_up() == [] and receiver.missing() == [Run { first: 3, count: 1 }]
+
+  receiver = Receiver.new(retrained, window: 10)
+  expect_nothing(edit receiver, later[1..])
+  expect receiver.receive(later[0].bytes) == [
+    Numbered { sequence: 3, record: [:int(1003)] },
+    Numbered { sequence: 4, record: [:int(1004)] },
+  ]
 }
