@@ -239,7 +239,7 @@ a reader then fails with `:other_schema`. So pass the saved text on as it is.
 | `Reader.new(schema)` | Joins a stream at any point, and waits for a reset. |
 | `reader.read(message)` | Returns the record, or none while it waits. If it fails on a damaged message, it then waits for a reset. |
 | `reader.receive(message)`, then `reader.record()` | Does the same, and lends the record without copying it. |
-| `reader.sequence` | The latest record's number, or none while it waits. A jump ahead shows how many were lost. |
+| `reader.sequence` | The last record's number, or none while it waits. A jump ahead shows how many were lost. |
 | `Receiver.new(schema, window)` | Joins a stream at any point, and holds up to `window` messages, which is at least 1. |
 | `receiver.receive(message)` | Returns the records that this releases, in order, each as a `Numbered { sequence, record }`. It fails with a `Damaged` or a `BadSequence`. |
 | `receiver.missing()` | Returns the numbers between the last and the furthest held that aren't held or skipped, in order, as `Run { first, count }`. Before there's a last, none are missing. |

@@ -294,8 +294,8 @@ proof fn valid_after_valid(start: [u8], rest: [u8]) {
   if is_utf8(start + rest) { utf8_match(start + rest, start, 0) }
 }
 
-// Returns the number that put_code was given, or none for the code 0. It's inline so that its
-// second caller doesn't slow a reader down.
+// Returns the number that put_code was given, or none for the code 0. `skip_field` calls this too,
+// so without `inline` it would be a real call in `read_field`, which would slow a reader down.
 inline fn read_code(edit input: Cursor) -> u64? {
   claim if (old input.rest).starts_with([0]) {
     succeeds and result is none and old input.rest == [0] + input.rest

@@ -20,6 +20,10 @@ pub type ResetInterval = Int where it >= 1
 
 pub const default_reset_interval = 100
 
+// Numbers wrap, so only those up to this many steps after the last record's count as ahead of it.
+// That's just under half of them.
+internal const furthest_ahead = (1 << 62) - 1
+
 internal data Stamp { sequence: Sequence, is_reset: Bool }
 
 internal fn Stamp.number(self) -> u64 { 2 * u64(@sequence) + u64(@is_reset) }
@@ -28,8 +32,8 @@ internal fn Stamp.of(number: u64) -> Stamp {
   Stamp { sequence: Int(number / 2), is_reset: number % 2 == 1 }
 }
 
-internal fn Stamp.follows(self, latest: Sequence?) -> Bool {
-  latest is some(sequence) and @sequence == next_sequence(sequence)
+internal fn Stamp.follows(self, last: Sequence?) -> Bool {
+  last is some(sequence) and @sequence == next_sequence(sequence)
 }
 
 // A stream may start at any number, so the largest is followed by 0.
@@ -44,15 +48,15 @@ internal fn steps_between(start: Sequence, end: Sequence) -> Sequence {
   if end >= start { end - start } else { end - start + Int.max_value() + 1 }
 }
 
-// Numbers wrap, so about half of them are ahead of the last, and the rest are passed. Before
-// there's a last, all are ahead.
+// A number that isn't ahead of the last is passed. Before there's a last, all are ahead.
 internal fn is_ahead(sequence: Sequence, last: Sequence?) -> Bool {
-  if last is some(start) { 1 <= steps_between(start, sequence) < 1 << 62 } else { true }
+  if last is some(start) { 1 <= steps_between(start, sequence) <= furthest_ahead } else { true }
 }
 
 // The first number after those that are ahead.
 internal fn oldest_passed(last: Sequence) -> Sequence {
-  if last < 1 << 62 { last + (1 << 62) } else { last - (1 << 62) }
+  half = furthest_ahead + 1
+  if last < half { last + half } else { last - half }
 }
 
 internal fn bitmap_size(field_count: Size) -> Size {
@@ -162,7 +166,7 @@ internal proof fn fields_only_add(
     .starts_with(fields_bytes(fields, previous, record, fewer))
 }
 
-// What a message's record is predicted from, if `latest` was the record before it.
-internal spec fn basis(stamp: Stamp, latest: [Value]) -> List<Value> {
-  if stamp.is_reset { latest.map(_ => Value.absent) } else { latest }
+// What a message's record is predicted from, if `last` was the record before it.
+internal spec fn basis(stamp: Stamp, last: [Value]) -> List<Value> {
+  if stamp.is_reset { last.map(_ => Value.absent) } else { last }
 }

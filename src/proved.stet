@@ -64,7 +64,7 @@ pub fn stream_is_read_exactly(
     invariant writer.next_sequence == numbered(first, n)
     invariant writer.messages_before_reset()
       == if n == 0 { 0 } else { last_reset + reset_every - n }
-    invariant if n > 0 { writer.latest_record() == entries[n - 1].record }
+    invariant if n > 0 { writer.last_record() == entries[n - 1].record }
     invariant every k in 0..n { is_sent(messages[k], schema, first, entries, k, is_reset[k]) }
 
     // Resets are counted here from the requirements, and not asked of the writer.

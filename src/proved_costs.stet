@@ -65,12 +65,12 @@ fn stream_size(
     invariant writer.next_sequence == numbered(first, n)
     invariant writer.messages_before_reset()
       == if n % reset_every == 0 { 0 } else { reset_every - n % reset_every }
-    invariant if n > 0 { writer.latest_record() == sample[n - 1] }
+    invariant if n > 0 { writer.last_record() == sample[n - 1] }
     invariant out.size
       == headers_size(schema.fields.size, n, reset_every, first)
         + range_list(0, n).sum(k => body_size(schema.fields, sample, k, reset_every))
 
-    spec previous = message.basis(writer.stamp(), writer.latest_record())
+    spec previous = message.basis(writer.stamp(), writer.last_record())
     proof fields_add_up(schema.fields, sample, n, reset_every, previous, record.size)
     writer.write_to(edit out, record)
   }

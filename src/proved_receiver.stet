@@ -10,6 +10,10 @@ import ./schema { Schema }
 import ./stream { Sent, Stream }
 import ./writer { Writer }
 
+// How many numbers are ahead of the last record's. This comes from README.md, and not from the code
+// that the laws check.
+const numbers_ahead = (1 << 62) - 1
+
 // What happens to a receiver next.
 pub type Event =
   | whole(Size)            // The message with this index arrives.
@@ -76,7 +80,7 @@ pub fn records_are_exact_and_in_order(
 
     if event is :skip_through(sequence) and due > 0 {
       n = index_of(sequence, first)
-      if n >= due and n - due < (1 << 62) - 1 { skipped = max(skipped, n + 1) }
+      if n >= due and n - due < numbers_ahead { skipped = max(skipped, n + 1) }
     }
   }
 
@@ -286,7 +290,7 @@ fn write_all(
     invariant writer.next_sequence == stream.sequence(n)
     invariant writer.messages_before_reset()
       == if n == 0 { 0 } else { last_reset + reset_every - n }
-    invariant if n > 0 { writer.latest_record() == entries[n - 1].record }
+    invariant if n > 0 { writer.last_record() == entries[n - 1].record }
     invariant every k in 0..n { stream.sent[k].record == entries[k].record }
 
     is_reset = n == 0 or entry.requests_reset or n - last_reset == reset_every

@@ -7,10 +7,11 @@ import ./field_codec { is_cut_from }
 import ./message { Sequence, Stamp }
 import ./schema { Schema, Value }
 
-// The receiving end of one stream.
+// Reads one stream whose messages arrive in order. It holds none back, so any message but the next
+// one is a gap.
 pub type Reader {
   pub readonly schema: Schema,
-  // The number of the latest record, or none while the reader is waiting for a reset. A jump ahead
+  // The number of the last record, or none while the reader is waiting for a reset. A jump ahead
   // shows how many records were lost, and a late or repeated reset takes it back.
   pub readonly sequence: Sequence?,
   values: List<Value>,
@@ -24,7 +25,7 @@ pub fn Reader.new(take schema: Schema) -> Reader {
   Reader { schema, sequence: none, values }
 }
 
-// Returns the record in one whole message, if that's a reset or directly follows the latest record.
+// Returns the record in one whole message, if that's a reset or directly follows the last record.
 // After none or a failure, nothing is returned until the next reset.
 pub fn Reader.read(edit self, bytes: [u8]) -> List<Value>? fails Damaged {
   claim never panics
@@ -55,13 +56,13 @@ pub fn Reader.receive(edit self, bytes: [u8]) fails Damaged {
   claim if is_foreign_reset(bytes, @schema) { fails Damaged.other_schema }
 
   // Only a message that's read to its end puts a number back, so anything else stops the reader.
-  latest = @sequence.take()
-  @sequence = read_message(bytes, @schema, latest, edit @values) catch cursor.Error(error) {
+  last = @sequence.take()
+  @sequence = read_message(bytes, @schema, last, edit @values) catch cursor.Error(error) {
     fail damage.of_cursor_error(error)
   }
 }
 
-// The record in the last message that was received, or none if that yielded nothing.
+// The record in the message that was just received, or none if that yielded nothing.
 pub fn Reader.record(self) -> [Value]? {
   claim if result is some(record) {
     @sequence is not none and record == @values
@@ -77,7 +78,7 @@ pub fn Reader.record(self) -> [Value]? {
 internal inline fn read_message(
   bytes: [u8],
   schema: Schema,
-  latest: Sequence?,
+  last: Sequence?,
   edit values: [Value],
 ) -> Sequence? {
   proved require schema.accepts(values)
@@ -85,12 +86,12 @@ internal inline fn read_message(
   claim schema.accepts(values)
   claim if succeeds and result is some(sequence) {
     stamp = stamp_in(bytes, schema)
-    stamp.sequence == sequence and (stamp.is_reset or stamp.follows(latest))
+    stamp.sequence == sequence and (stamp.is_reset or stamp.follows(last))
   }
 
   claim every stamp: Stamp, previous: List<Value>, record: List<Value> {
     if schema.accepts(record) and message.is_message(bytes, schema, stamp, previous, record) {
-      if not stamp.is_reset and not stamp.follows(latest) {
+      if not stamp.is_reset and not stamp.follows(last) {
         succeeds and result is none
       } else if previous == message.basis(stamp, old values) {
         succeeds and result == stamp.sequence and values == record
@@ -102,7 +103,7 @@ internal inline fn read_message(
     if schema.accepts(record)
         and message.is_message(whole, schema, stamp, previous, record)
         and is_cut_from(bytes, whole) {
-      if not stamp.is_reset and not stamp.follows(latest) {
+      if not stamp.is_reset and not stamp.follows(last) {
         fails or result is none
       } else if previous == message.basis(stamp, old values) {
         fails
@@ -120,7 +121,7 @@ internal inline fn read_message(
   if stamp.is_reset {
     if input.be32() != schema.fingerprint { fail Damaged.other_schema }
     for edit value in values { value = :absent }
-  } else if not stamp.follows(latest) {
+  } else if not stamp.follows(last) {
     return none
   }
 
@@ -194,7 +195,7 @@ internal spec fn stamp_in(bytes: [u8], schema: Schema) -> Stamp {
   Stamp.of(leb128.first(bytes[min(message.bitmap_size(schema.fields.size), bytes.size)..]))
 }
 
-// Whether the bytes have this number, and are a reset or directly follow the latest record.
+// Whether the bytes have this number, and are a reset or directly follow the last record.
 spec fn Reader.may_yield(self, bytes: [u8], sequence: Sequence) -> Bool {
   stamp = stamp_in(bytes, @schema)
   stamp.sequence == sequence and (stamp.is_reset or stamp.follows(@sequence))

@@ -69,7 +69,7 @@ test "a record with no fields still has a number" {
   }
 }
 
-test "the reader lends a record only while it's the latest" {
+test "the reader lends a record only while it's the last" {
   var reader = Reader.new(events())
   messages = stream()
   expect reader.record() is none

@@ -8,7 +8,8 @@ import ./returned { Returned, Window }
 import ./schema { Schema }
 import ./stream { Stream }
 
-// The receiving end of one stream, which may arrive on several lines at once.
+// Reads one stream whose messages may arrive in any order, or on several lines at once. It holds
+// each early message until its turn.
 pub type Receiver {
   pub readonly schema: Schema,
   pub readonly window: Window,
@@ -241,7 +242,7 @@ pub fn Receiver.missing(self) -> List<Run> {
   prove if @last is some(last) {
     through = @skipped else last.sequence
     @held.is_within(
-      (1 << 62) - 1 - message.steps_between(last.sequence, through),
+      message.furthest_ahead - message.steps_between(last.sequence, through),
       message.next_sequence(through),
     )
   }

@@ -115,7 +115,7 @@ fn put_message(
 
 internal spec fn Writer.messages_before_reset(self) -> Int { @until_reset }
 
-internal spec fn Writer.latest_record(self) -> List<Value> { @previous }
+internal spec fn Writer.last_record(self) -> List<Value> { @previous }
 
 // Whether `bytes` is this writer's next message, for that record.
 internal spec fn Writer.sends(self, record: [Value], bytes: [u8]) -> Bool {
