@@ -14,6 +14,7 @@ import cursor { Cursor }
 import leb128
 import ./damage { Damaged }
 import ./schema { Kind, Rule, Value }
+import ./text_ending { can_end_text, text_with_ending }
 
 // ## Predicting
 
@@ -263,37 +264,6 @@ fn read_ending(edit input: Cursor, rule: Rule, n: u64, previous: [u8]) -> (Size,
   }
 }
 
-// Replaces all but the first `kept` bytes of a text.
-fn text_with_ending(take text: Text, kept: Size, ending: [u8]) -> Text {
-  proved require kept <= text.size
-
-  claim succeeds == is_utf8((old text).bytes[..kept] + ending)
-  claim if succeeds { result.bytes == (old text).bytes[..kept] + ending }
-
-  // An ending can start inside a character, and is then validated along with its first bytes.
-  whole = text.first_bytes(kept).size
-  proof valid_after_valid(text.bytes[..whole], text.bytes[whole..kept] + ending)
-  if whole == kept {
-    text.truncate(whole)
-    text.add(ending.utf8() else fail Damaged.invalid_text)
-  } else {
-    joined = concat([text.bytes[whole..kept], ending])
-    text.truncate(whole)
-    text.add(joined.utf8() else fail Damaged.invalid_text)
-  }
-
-  text
-}
-
-// After valid text, the rest can be validated by itself.
-proof fn valid_after_valid(start: [u8], rest: [u8]) {
-  require is_utf8(start)
-
-  claim is_utf8(start + rest) == is_utf8(rest)
-
-  if is_utf8(start + rest) { utf8_match(start + rest, start, 0) }
-}
-
 // Returns the number that put_code was given, or none for the code 0. `skip_field` calls this too,
 // so without `inline` it would be a real call in `read_field`, which would slow a reader down.
 inline fn read_code(edit input: Cursor) -> u64? {
@@ -335,7 +305,8 @@ internal fn skip_field(edit input: Cursor, kind: Kind, rule: Rule) {
     }
   } by {
     if previous is :absent | :text(_) and sent is :text(_) {
-      real_ending_can_end_text(bytes_of(previous), bytes_of(sent))
+      spec kept = shared_size(bytes_of(previous), bytes_of(sent))
+      text_ending.real_ending_can_end_text(bytes_of(previous), bytes_of(sent), kept)
     }
   }
 
@@ -379,57 +350,4 @@ fn skip_ending(edit input: Cursor, rule: Rule, n: u64) -> [u8] {
   if rule is :ending { return input.length_prefixed() }
   if n > u64(input.remaining()) { fail Damaged.truncated }
   input.bytes(Int(n))
-}
-
-// Whether these bytes could replace the last `dropped` bytes of some text. They may start by
-// finishing a character that lost as many bytes, which is three at most.
-fn can_end_text(ending: [u8], dropped: u64) -> Bool {
-  claim result == ends_text(ending, dropped)
-
-  for start in 0..=min(Int(min(dropped, 3)), ending.size) {
-    if start == ending.size or not 0x80 <= ending[start] < 0xc0 {
-      return ending[start..].utf8() is not none
-    }
-  }
-
-  false
-}
-
-spec fn ends_text(ending: [u8], dropped: Int) -> Bool {
-  any start in 0..=min(min(dropped, 3), ending.size) {
-    is_utf8(ending[start..]) and every i in 0..start { not ending.is_boundary(i) }
-  }
-}
-
-proof fn real_ending_can_end_text(previous: [u8], text: [u8]) {
-  require is_utf8(previous), is_utf8(text)
-
-  spec kept = shared_size(previous, text)
-  claim ends_text(text[kept..], previous.size - kept)
-
-  start = to_boundary(text, kept)
-  split_character_ends_in_both(previous, text, kept)
-  utf8_part(text, kept + start, text.size)
-}
-
-// How many bytes are left of a character that's cut at this place.
-spec fn to_boundary(text: [u8], at: Int) -> Int {
-  if text.is_boundary(at) { return 0 }
-  if text.is_boundary(at + 1) { 1 } else if text.is_boundary(at + 2) { 2 } else { 3 }
-}
-
-// A character's first byte gives its size, so if two texts part inside one, it's as long in both.
-proof fn split_character_ends_in_both(previous: [u8], text: [u8], kept: Int) {
-  require is_utf8(previous), is_utf8(text)
-  require 0 <= kept <= min(previous.size, text.size), previous[..kept] == text[..kept]
-
-  spec end = kept + to_boundary(text, kept)
-  claim text.is_boundary(end) and end <= previous.size
-
-  if kept > 0 {
-    width = utf8_width(text[0])
-    if width <= kept {
-      split_character_ends_in_both(previous[width..], text[width..], kept - width)
-    }
-  }
 }
