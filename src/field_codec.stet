@@ -214,7 +214,8 @@ internal fn read_field(edit input: Cursor, kind: Kind, rule: Rule, edit value: V
     return
   }
 
-  (kept, ending) = read_ending(edit input, rule, n, contents(value))
+  kept = kept_size(rule, n, contents(value))
+  ending = read_ending(edit input, rule, n)
 
   // The previous value's memory is reused, and the part that's kept isn't looked at again.
   previous = replace(edit value, :absent)
@@ -228,22 +229,21 @@ internal fn read_field(edit input: Cursor, kind: Kind, rule: Rule, edit value: V
   }
 }
 
-// Reads what follows the code for n. Returns how many of the previous bytes are kept, which is 0 if
-// the value is sent whole, and the bytes that come after those.
-fn read_ending(edit input: Cursor, rule: Rule, n: u64, previous: [u8]) -> (Size, [u8]) {
+// Returns the new bytes that follow the code for n. If the value is sent whole, that's all of it.
+// It's inline for the same reason as `read_code`.
+inline fn read_ending(edit input: Cursor, rule: Rule, n: u64) -> [u8] {
   from input
 
-  claim if succeeds { result.0 <= previous.size }
-  claim every sent: List<u8> {
+  claim every previous: List<u8>, sent: List<u8> {
     if n == contents_code(rule, previous, sent)
         and (old input.rest).starts_with(after_code(rule, previous, sent)) {
       succeeds
-        and sent == previous[..result.0] + result.1
+        and result == sent[(if rule is :ending { shared_size(previous, sent) } else { 0 })..]
         and old input.rest == after_code(rule, previous, sent) + input.rest
     }
   }
 
-  claim every sent: List<u8> {
+  claim every previous: List<u8>, sent: List<u8> {
     if n == contents_code(rule, previous, sent)
         and is_cut_from(old input.rest, after_code(rule, previous, sent)) {
       fails
@@ -255,13 +255,16 @@ fn read_ending(edit input: Cursor, rule: Rule, n: u64, previous: [u8]) -> (Size,
     }
   }
 
-  if rule is :ending {
-    if n > u64(previous.size) { fail Damaged.ending_too_long }
-    (previous.size - Int(n), input.length_prefixed())
-  } else {
-    if n > u64(input.remaining()) { fail Damaged.truncated }
-    (0, input.bytes(Int(n)))
-  }
+  if rule is :ending { return input.length_prefixed() }
+  if n > u64(input.remaining()) { fail Damaged.truncated }
+  input.bytes(Int(n))
+}
+
+// How many of the previous bytes the code for n keeps, which is 0 if the value is sent whole.
+fn kept_size(rule: Rule, n: u64, previous: [u8]) -> Size {
+  if rule is not :ending { return 0 }
+  if n > u64(previous.size) { fail Damaged.ending_too_long }
+  previous.size - Int(n)
 }
 
 // Returns the number that put_code was given, or none for the code 0. `skip_field` calls this too,
@@ -317,37 +320,7 @@ internal fn skip_field(edit input: Cursor, kind: Kind, rule: Rule) {
   n = read_code(edit input) else return
   if kind == :int { return }
 
-  ending = skip_ending(edit input, rule, n)
+  ending = read_ending(edit input, rule, n)
   dropped = if rule is :ending { n } else { 0 }
   if kind == :text and not can_end_text(ending, dropped) { fail Damaged.invalid_text }
-}
-
-// Returns the new bytes that follow the code for n.
-fn skip_ending(edit input: Cursor, rule: Rule, n: u64) -> [u8] {
-  from input
-
-  claim every previous: List<u8>, sent: List<u8> {
-    if n == contents_code(rule, previous, sent)
-        and (old input.rest).starts_with(after_code(rule, previous, sent)) {
-      succeeds
-        and result == sent[(if rule is :ending { shared_size(previous, sent) } else { 0 })..]
-        and old input.rest == after_code(rule, previous, sent) + input.rest
-    }
-  }
-
-  claim every previous: List<u8>, sent: List<u8> {
-    if n == contents_code(rule, previous, sent)
-        and is_cut_from(old input.rest, after_code(rule, previous, sent)) {
-      fails
-    }
-  } by {
-    spec size = sent.size - shared_size(previous, sent)
-    if is_cut_from(old input.rest, leb128.encoding(size)) {
-      cut_number_has_no_end(old input.rest, size)
-    }
-  }
-
-  if rule is :ending { return input.length_prefixed() }
-  if n > u64(input.remaining()) { fail Damaged.truncated }
-  input.bytes(Int(n))
 }
