@@ -2,6 +2,7 @@
 
 import ./damage { Damaged }
 import ./held { Held, Run }
+import ./incoming { Incoming }
 import ./inspection { Numbered }
 import ./message { Sequence, Stamp }
 import ./returned { Returned, Window }
@@ -390,8 +391,9 @@ fn Receiver.release(edit self, sequence: Sequence) -> Numbered? {
   }
 
   bytes = try @held.remove(sequence)
-  stamp = try inspection.stamp_of(bytes, @schema)
-  last = try (inspection.decode(bytes, @schema, @last) catch _ { none })
+  opened = Incoming.open(bytes, @schema) catch _ { return none }
+  stamp = opened.stamp
+  last = try (inspection.decode(opened, @schema, @last) catch _ { none })
   @held.drop_passed(last.sequence)
   @returned.add(stamp, bytes, @window)
   @last = last
