@@ -110,10 +110,8 @@ applies.
 | The message | What happens |
 |-|-|
 | Damaged, or another schema's reset | It fails as for a reader, and changes nothing, so another copy can take its place. |
-| The latest reset's number, with other bytes | It fails with `:clash` however old it is, since the writer has probably restarted. All that's held is dropped, and every later message fails with `:clash`, even a damaged one. |
-| A reset numbered after the latest reset, up to and including the last | It's a clash too, however old it is. |
+| It clashes: it has other bytes than the latest reset or a held or lately returned message with its number, or it's a reset numbered after the latest reset, up to and including the last | It fails with `:clash`, since the writer has probably restarted. All that's held is dropped, and every later message fails with `:clash`, even a damaged one. |
 | Passed, and more than a window before the last | It fails with `:too_old`, and changes nothing. |
-| A number that's held or was returned, with other bytes | It's a clash, as above. |
 | A repeat, a skipped number, or any other passed number | It's ignored. |
 | The first reset to arrive, or directly after the last | It's released, and so are the held messages that follow it without a gap. |
 | Directly after the skipped numbers | A reset is released in the same way. Any other can't be read, so it's skipped too, and the receiver carries on after it. |

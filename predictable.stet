@@ -4,11 +4,9 @@ pub module
 
 import ./src/damage
 import ./src/held
-import ./src/inspection
 import ./src/message
 import ./src/reader
 import ./src/receiver
-import ./src/returned
 import ./src/schema
 import ./src/trainer
 import ./src/writer
@@ -29,8 +27,8 @@ pub type Reader = reader.Reader
 pub type Damaged = damage.Damaged
 
 pub type Receiver = receiver.Receiver
-pub type Window = returned.Window
-pub type Numbered = inspection.Numbered
+pub type Window = receiver.Window
+pub type Numbered = receiver.Numbered
 pub type Run = held.Run
 pub type BadSequence = receiver.BadSequence
 

@@ -1,11 +1,9 @@
 // The laws of a receiver over a whole stream. This file is only here for their proofs, and users
 // can't import it.
 
-import ./inspection { Numbered }
 import ./message { ResetInterval, Sequence }
 import ./proved { Entry }
-import ./receiver { BadSequence, Receiver, position_after }
-import ./returned { Window }
+import ./receiver { BadSequence, Numbered, Receiver, Window, position_after }
 import ./schema { Schema }
 import ./stream { Sent, Stream }
 import ./writer { Writer }

@@ -3,13 +3,18 @@
 import ./damage { Damaged }
 import ./held { Held, Run }
 import ./incoming { Incoming }
-import ./inspection { Numbered }
 import ./message { Sequence, Stamp }
-import ./returned { Returned, Window }
-import ./schema { Schema }
+import ./returned { Returned }
+import ./schema { Schema, Value }
 import ./stream { Stream }
 
 part receiver/releasing, receiver/terms
+
+// How many messages a receiver may hold, and how far before its last record a message may be.
+pub type Window = Int where it >= 1
+
+// A record, with the number of its message.
+pub data Numbered { sequence: Sequence, record: List<Value> }
 
 // Reads one stream whose messages may arrive in any order, or on several lines at once. It holds
 // each early message until its turn.
@@ -22,7 +27,7 @@ pub type Receiver {
   returned: Returned,
   has_clashed: Bool,
 }
-  claim inspection.fits(@last, @schema)
+  claim if @last is some(last) { @schema.accepts(last.record) }
   claim every sequence: Sequence {
     @held.get(sequence) is none or message.is_ahead(sequence, @last?.sequence)
   }
@@ -123,39 +128,18 @@ pub fn Receiver.receive(edit self, bytes: [u8]) -> List<Numbered> fails Damaged 
 
   if @has_clashed { fail BadSequence.clash }
 
-  // After a skip, the number that follows the last record's is checked like a passed one.
-  stamp = if @skipped is none {
-    inspection.check(bytes, @schema, @last)
-  } else {
-    inspection.check(bytes, @schema, none)
-  }
-
-  last = @last?.sequence
-  if last is some(sequence) {
-    if @returned.shows_restart(stamp, bytes, sequence) { @clash() }
-    if returned.is_too_old(stamp.sequence, sequence, @window) { fail BadSequence.too_old }
-  }
-
-  if (@held.get(stamp.sequence) else @returned.get(stamp.sequence)) is some(earlier) {
-    if earlier == bytes { return [] }
-    @clash()
-  }
-
-  if not @awaits(stamp.sequence) { return [] }
+  // These steps follow the rows of README.md's table.
+  stamp = @check_for_damage(bytes)
+  is_too_old = @is_too_old(stamp.sequence)
+  earlier = if is_too_old { none } else { @kept_message(stamp.sequence) }
+  if @is_clash(stamp, bytes, earlier) { @clash() }
+  if is_too_old { fail BadSequence.too_old }
+  if earlier is not none or not @awaits(stamp.sequence) { return [] }
 
   @held.add(stamp, bytes)
-  if stamp.follows(last) or (stamp.is_reset and last is none) {
-    return @release_from(stamp.sequence)
-  }
-
+  if @is_in_turn(stamp) { return @release_from(stamp.sequence) }
   if stamp.follows(@skipped) { return @carry_on() }
-
-  if @held.count() > @window {
-    if @nearest_reset() is some(reset) { return @release_from(reset) }
-    @held.drop_longest_held()
-  }
-
-  []
+  if @held.count() > @window { @make_room() } else { [] }
 }
 
 // Stops waiting for what's missing, as on a timer or at a stream's end. It goes on from each held
@@ -253,13 +237,69 @@ pub fn Receiver.missing(self) -> List<Run> {
   if @last is some(last) { @held.gaps_after(@skipped else last.sequence) } else { [] }
 }
 
+// ## Deciding what to do with a message
+
+// Returns a message's stamp, unless it has damage that can be seen now. If it can be read, that's
+// any damage that a reader would find.
+fn Receiver.check_for_damage(self, bytes: [u8]) -> Stamp fails Damaged {
+  claim if succeeds { result == incoming.stamp_in(bytes, @schema) }
+
+  // A sound message passes, unless it's another writer's that directly follows the last record.
+  claim every stream: Stream, n: Size {
+    if stream.is_sound(@schema) and stream.has_whole(n, bytes) {
+      if @is_reading(stream) or not stream.stamp(n).follows(@last?.sequence) {
+        succeeds and result == stream.stamp(n)
+      }
+    }
+  }
+
+  // One that's cut short never does.
+  claim every stream: Stream, n: Size {
+    if @is_reading(stream) and stream.has_cut(n, bytes) { fails }
+  }
+
+  opened = Incoming.open(bytes, @schema)
+  if @can_read(opened.stamp) { _ = @record_in(opened) } else { opened.check_fields(@schema) }
+  opened.stamp
+}
+
+// The message with this number that's held, or that was returned and isn't yet too old.
+fn Receiver.kept_message(self, sequence: Sequence) -> [u8]? {
+  if message.is_ahead(sequence, @last?.sequence) {
+    @held.get(sequence)
+  } else {
+    @returned.get(sequence)
+  }
+}
+
+// Whether a message can't be from the same writer as those before it. `earlier` is the one that's
+// kept for its number.
+fn Receiver.is_clash(self, stamp: Stamp, bytes: [u8], earlier: [u8]?) -> Bool {
+  (earlier is some(kept) and kept != bytes)
+    or (@last is some(last) and @returned.shows_restart(stamp, bytes, last.sequence))
+}
+
 // Drops all that the receiver has kept, and stops it for good.
 fn Receiver.clash(edit self) -> never {
   self = Receiver { ..Receiver.new(@schema, @window), has_clashed: true }
   fail BadSequence.clash
 }
 
+fn Receiver.is_too_old(self, sequence: Sequence) -> Bool {
+  @last is some(last) and returned.is_too_old(sequence, last.sequence, @window)
+}
+
 // Whether a number is ahead, and hasn't been skipped.
 fn Receiver.awaits(self, sequence: Sequence) -> Bool {
   message.is_ahead(sequence, @last?.sequence) and message.is_ahead(sequence, @skipped)
 }
+
+// Whether a message is the first reset, or directly follows the last record. A skipped number has
+// no turn, and any skip includes the one after the last record's.
+fn Receiver.is_in_turn(self, stamp: Stamp) -> Bool {
+  last = @last?.sequence else return stamp.is_reset
+  stamp.follows(last) and @skipped is none
+}
+
+// A reset depends on no earlier record, so it can be read before its turn.
+fn Receiver.can_read(self, stamp: Stamp) -> Bool { stamp.is_reset or @is_in_turn(stamp) }

@@ -3,9 +3,6 @@
 
 import ./message { Sequence, Stamp }
 
-// How many messages a receiver may hold, and how far before its last record a message may be.
-pub type Window = Int where it >= 1
-
 internal type Returned {
   messages: Map<Sequence, List<u8>>,
   oldest_first: Deque<Sequence>,
@@ -24,7 +21,7 @@ internal fn Returned.new() -> Returned {
 internal fn Returned.get(self, sequence: Sequence) -> [u8]? { (try @messages.get(sequence))[..] }
 
 // Keeps the message of the new last record, and forgets those that this makes too old.
-internal fn Returned.add(edit self, stamp: Stamp, take bytes: List<u8>, window: Window) {
+internal fn Returned.add(edit self, stamp: Stamp, take bytes: List<u8>, window: Int) {
   claim @get(stamp.sequence) is some(kept) and kept == old bytes
   claim every other: Sequence {
     other == stamp.sequence or @get(other) is none or @get(other) == (old self).get(other)
@@ -60,6 +57,6 @@ internal fn Returned.shows_restart(self, stamp: Stamp, bytes: [u8], last: Sequen
       <= message.steps_between(reset.sequence, last)
 }
 
-internal fn is_too_old(sequence: Sequence, last: Sequence, window: Window) -> Bool {
+internal fn is_too_old(sequence: Sequence, last: Sequence, window: Int) -> Bool {
   not message.is_ahead(sequence, last) and message.steps_between(sequence, last) > window
 }

@@ -1,3 +1,5 @@
+import ./receiver { Window }
+
 fn kept_after(sequences: [Sequence], window: Window) -> List<Sequence> {
   var returned = Returned.new()
   for sequence in sequences {

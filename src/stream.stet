@@ -40,7 +40,7 @@ internal spec fn Stream.is_sound(self, schema: Schema) -> Bool {
 
 // Whether these are the bytes of the message with that number.
 internal spec fn Stream.has_message(self, sequence: Sequence, bytes: [u8]) -> Bool {
-  @index(sequence) < @sent.size and bytes == @sent[@index(sequence)].bytes
+  @has_whole(@index(sequence), bytes)
 }
 
 internal spec fn Stream.has_record(self, sequence: Sequence, record: [Value]) -> Bool {
@@ -52,6 +52,11 @@ internal spec fn Stream.is_latest_reset(self, n: Int, count: Int) -> Bool {
   0 <= n < count <= @sent.size
     and @sent[n].is_reset
     and every k in n + 1..count { not @sent[k].is_reset }
+}
+
+// Whether the bytes are message n.
+internal spec fn Stream.has_whole(self, n: Int, bytes: [u8]) -> Bool {
+  0 <= n < @sent.size and bytes == @sent[n].bytes
 }
 
 // Whether the bytes are only the start of message n.

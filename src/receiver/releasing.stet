@@ -5,6 +5,13 @@ part of receiver
 // The first reset is released at once, so none is held before there's a last record.
 fn Receiver.nearest_reset(self) -> Sequence? { @held.nearest_reset(try @last?.sequence) }
 
+// Goes on from the nearest held reset, or if there's none, drops the message held longest.
+fn Receiver.make_room(edit self) -> List<Numbered> {
+  if @nearest_reset() is some(reset) { return @release_from(reset) }
+  @held.drop_longest_held()
+  []
+}
+
 // Goes through the held messages that directly follow the skipped numbers. Those before a reset can
 // never be read, so they're skipped too.
 fn Receiver.carry_on(edit self) -> List<Numbered> {
@@ -133,10 +140,30 @@ fn Receiver.release(edit self, sequence: Sequence) -> Numbered? {
   bytes = try @held.remove(sequence)
   opened = Incoming.open(bytes, @schema) catch _ { return none }
   stamp = opened.stamp
-  last = try (inspection.decode(opened, @schema, @last) catch _ { none })
+  if not @can_read(stamp) { return none }
+  record = @record_in(opened) catch _ { return none }
+
+  last = Numbered { sequence: stamp.sequence, record }
   @held.drop_passed(last.sequence)
   @returned.add(stamp, bytes, @window)
   @last = last
   @skipped = none
   last
+}
+
+// Reads a message without changing the receiver, so that a damaged one can still be refused.
+fn Receiver.record_in(self, opened: Incoming) -> List<Value> fails Damaged {
+  proved require opened.suits(@schema), @can_read(opened.stamp)
+
+  claim if succeeds { @schema.accepts(result) }
+
+  // A reset needs no copy of the last record, which may be far longer than the message.
+  var record = if @last is some(last) and not opened.stamp.is_reset {
+    copy last.record
+  } else {
+    List.filled(@schema.fields.size, Value.absent)
+  }
+
+  opened.read_record(@schema, edit record)
+  record
 }

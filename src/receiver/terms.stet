@@ -7,7 +7,8 @@ internal spec fn Receiver.is_skipping(self) -> Bool { @skipped is not none }
 // Whether all that the receiver knows came from this stream.
 internal spec fn Receiver.is_reading(self, stream: Stream) -> Bool {
   not @has_clashed
-    and inspection.is_reading(stream, @schema, @last)
+    and stream.is_sound(@schema)
+    and (if @last is some(last) { stream.has_record(last.sequence, last.record) } else { true })
     and every sequence: Sequence {
       if @held.get(sequence) is some(bytes) { stream.has_message(sequence, bytes) }
     }

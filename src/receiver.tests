@@ -1,3 +1,5 @@
+// The damage that a receiver sees in a message as it arrives. Its other tests are in tests/.
+
 import ./reader { Reader }
 import ./schema { Field }
 import ./writer { Writer }
@@ -24,6 +26,11 @@ fn stream() -> List<List<u8>> {
 }
 
 fn first() -> Numbered { Numbered { sequence: 0, record: event(0) } }
+
+// Checks a message as a receiver with this last record would.
+fn check(bytes: [u8], schema: Schema, last: Numbered?) -> Stamp {
+  Receiver { ..Receiver.new(schema, window: 1), last }.check_for_damage(bytes)
+}
 
 fn damage_in(bytes: [u8], last: Numbered?) -> Damaged? {
   schema = events()
