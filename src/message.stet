@@ -89,11 +89,10 @@ internal fn has_bit(bitmap: [u8], index: Size) -> Bool {
 internal fn has_spare_bits(bitmap: [u8], field_count: Size) -> Bool {
   require bitmap.size == bitmap_size(field_count)
 
-  for index in field_count..8 * bitmap.size {
-    if has_bit(bitmap, index) { return true }
-  }
+  claim result == any index in field_count..8 * bitmap.size { has_bit(bitmap, index) }
 
-  false
+  used = field_count % 8  // How many of the last byte's bits are fields', unless it's full.
+  used > 0 and bitmap[field_count / 8] >> used != 0
 }
 
 // ## The format, for the claims
