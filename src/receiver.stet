@@ -28,18 +28,22 @@ pub type Receiver {
   has_clashed: Bool,
 }
   claim if @last is some(last) { @schema.accepts(last.record) }
+  // No held message is passed or skipped.
   claim every sequence: Sequence {
     @held.get(sequence) is none or message.is_ahead(sequence, @last?.sequence)
   }
   claim every sequence: Sequence {
     @held.get(sequence) is none or message.is_ahead(sequence, @skipped)
   }
+  // A skip needs a last record, and ends ahead of it.
   claim if @skipped is some(skipped) {
     @last is some(last) and message.is_ahead(skipped, last.sequence)
   }
+  // A clash leaves nothing to release.
   claim if @has_clashed {
     @last is none and every sequence: Sequence { @held.get(sequence) is none }
   }
+  // No call leaves more than a window of messages held.
   claim every pub method {
     if (old @held).count() <= old @window { @held.count() <= @window }
   }
@@ -79,51 +83,22 @@ pub fn Receiver.new(take schema: Schema, window: Window) -> Receiver {
 pub fn Receiver.receive(edit self, bytes: [u8]) -> List<Numbered> fails Damaged | BadSequence {
   claim never panics except [held.out_of_room]
   claim terminates
+  claim @window == old @window and if @is_skipping() { (old self).is_skipping() }
+
+  // A clash is for good, and no other failure changes anything.
+  claim (fails BadSequence.clash) == @has_clashed and if old @has_clashed { @has_clashed }
   claim if fails and not @has_clashed { identical(self, old self) }
-  claim @window == old @window
-  claim if @has_clashed or old @has_clashed { fails BadSequence.clash }
-  claim if fails BadSequence.clash { @has_clashed }
-  claim if @is_skipping() { (old self).is_skipping() }
-  claim every stream: Stream, n: Size {
-    if (old self).is_reading(stream) and stream.has_cut(n, bytes) {
-      fails Damaged and identical(self, old self)
-    }
-  }
 
-  claim every stream: Stream, n: Size {
-    if (old self).is_reading(stream) and n < stream.sent.size and bytes == stream.sent[n].bytes {
-      if succeeds {
-        @has_returned(result, old self, stream)
-      } else {
-        fails BadSequence.too_old
-          and n + @window + 1 < @position(stream)
-          and identical(self, old self)
-      }
-    }
-  }
+  // Its own writer's messages give exact records, and none is lost while there's room to hold it.
+  // They fail only if they're cut short or too old.
+  claim if succeeds { @took_in(bytes, result, old self) }
+  claim if (old self).is_cut_short(bytes) { fails Damaged }
+  claim if fails { (old self).may_refuse(bytes, fails BadSequence.too_old) }
 
-  claim every stream: Stream, n: Size {
-    if succeeds
-        and (old self).is_reading(stream)
-        and n < stream.sent.size
-        and bytes == stream.sent[n].bytes
-        and (old self).has_room_for(n, stream)
-        and not (old self).is_skipping() {
-      @lost_nothing(n, result, old self, stream)
-    }
-  }
-
-  // This stream needn't be the one that the receiver has been reading.
-  claim every stream: Stream, n: Size {
-    if stream.is_sound(old @schema) and n < stream.sent.size and bytes == stream.sent[n].bytes {
-      if old @last is some(last) and not message.is_ahead(stream.sequence(n), last.sequence) {
-        if (old @returned).shows_restart(stream.stamp(n), bytes, last.sequence) {
-          fails BadSequence.clash
-        } else {
-          fails BadSequence or (succeeds and result.is_empty() and identical(self, old self))
-        }
-      }
-    }
+  // Whoever wrote it, a passed message gives no record, and it clashes if it shows a restart.
+  claim if (old self).is_from_restart(bytes) { fails BadSequence.clash }
+  claim if (old self).is_passed(bytes) {
+    fails BadSequence or (succeeds and result.is_empty() and identical(self, old self))
   }
 
   if @has_clashed { fail BadSequence.clash }
@@ -149,6 +124,8 @@ pub fn Receiver.give_up(edit self) -> List<Numbered> {
   claim terminates
   claim @window == old @window and @has_clashed == old @has_clashed
   claim if @is_skipping() { (old self).is_skipping() }
+
+  // The records are exact and in order.
   claim every stream: Stream {
     if (old self).is_reading(stream) { @has_returned(result, old self, stream) }
   }
@@ -170,14 +147,18 @@ pub fn Receiver.skip_through(edit self, sequence: Sequence) -> List<Numbered> {
   claim never panics except [held.out_of_room]
   claim terminates
   claim @window == old @window and @has_clashed == old @has_clashed
+
+  // It changes nothing unless it's waiting for that number.
   claim if old @has_clashed or old @last is none or not (old self).awaits(sequence) {
     result.is_empty() and identical(self, old self)
   }
 
+  // The records are exact and in order.
   claim every stream: Stream {
     if (old self).is_reading(stream) { @has_returned(result, old self, stream) }
   }
 
+  // Afterward, it waits for neither that number nor an earlier one.
   claim every stream: Stream {
     if (old self).is_reading(stream)
         and old @last is some(last)
@@ -186,6 +167,7 @@ pub fn Receiver.skip_through(edit self, sequence: Sequence) -> List<Numbered> {
     }
   }
 
+  // It still waits at each later gap, and keeps what's held beyond it.
   claim every stream: Stream, gap: Size {
     if (old self).has_gap(gap, stream) and stream.index(sequence) < gap {
       @waits_at(gap, old self, stream)
@@ -222,6 +204,8 @@ pub fn Receiver.skip_through(edit self, sequence: Sequence) -> List<Numbered> {
 pub fn Receiver.missing(self) -> List<Run> {
   claim never panics
   claim terminates
+
+  // No number that's passed or skipped is missing.
   claim every run in result, sequence: Sequence {
     if run.has(sequence) { @awaits(sequence) }
   }
@@ -254,9 +238,7 @@ fn Receiver.check_for_damage(self, bytes: [u8]) -> Stamp fails Damaged {
   }
 
   // One that's cut short never does.
-  claim every stream: Stream, n: Size {
-    if @is_reading(stream) and stream.has_cut(n, bytes) { fails }
-  }
+  claim if @is_cut_short(bytes) { fails }
 
   opened = Incoming.open(bytes, @schema)
   if @can_read(opened.stamp) { _ = @record_in(opened) } else { opened.check_fields(@schema) }

@@ -22,10 +22,13 @@ fn Receiver.carry_on(edit self) -> List<Numbered> {
 
   claim @held.count() <= (old @held).count()
   claim @window == old @window and @has_clashed == old @has_clashed
+
+  // The records are exact and in order.
   claim every stream: Stream {
     if (old self).is_reading(stream) { @has_returned(result, old self, stream) }
   }
 
+  // It goes no further than the next gap, and keeps what's held beyond it.
   claim every stream: Stream, gap: Size {
     if (old self).has_gap(gap, stream) { @waits_at(gap, old self, stream) }
   }
@@ -50,10 +53,13 @@ fn Receiver.release_from(edit self, first: Sequence) -> List<Numbered> {
   claim @window == old @window and @has_clashed == old @has_clashed
   claim @skipped == if result.is_empty() { old @skipped } else { none }
   claim if old @last is not none { @last is not none }
+
+  // The records are exact and in order.
   claim every stream: Stream {
     if (old self).is_reading(stream) { @has_returned(result, old self, stream) }
   }
 
+  // If the first can be read, the whole run is released.
   claim every stream: Stream {
     if (old self).is_reading(stream) and (old self).can_release(first, stream) {
       result.size > 0
@@ -62,6 +68,7 @@ fn Receiver.release_from(edit self, first: Sequence) -> List<Numbered> {
     }
   }
 
+  // It goes no further than the next gap, and keeps what's held beyond it.
   claim every stream: Stream, gap: Size {
     if (old self).has_gap(gap, stream) and stream.index(first) <= gap {
       @waits_at(gap, old self, stream)
@@ -106,6 +113,8 @@ fn Receiver.release(edit self, sequence: Sequence) -> Numbered? {
   claim @window == old @window and @has_clashed == old @has_clashed
   claim @skipped == if result is none { old @skipped } else { none }
   claim if old @last is not none { @last is not none }
+
+  // The record is the one that was written. It wasn't skipped, and is the next or a later reset.
   claim every stream: Stream {
     if (old self).is_reading(stream) {
       (n, due) = (stream.index(sequence), (old self).position(stream))
@@ -122,6 +131,7 @@ fn Receiver.release(edit self, sequence: Sequence) -> Numbered? {
     }
   }
 
+  // A held message is released just if it can be read, and then only the later ones stay held.
   claim every stream: Stream {
     if (old self).is_reading(stream) {
       (result is not none) == (old self).can_release(sequence, stream)

@@ -1,4 +1,5 @@
-// Terms for the claims about a receiver. Nothing here runs.
+// Terms for the claims about a receiver. Nothing here runs. A message's index is its place in the
+// stream, counted from 0, and "message n" is the one with that index.
 
 part of receiver
 
@@ -83,6 +84,7 @@ spec fn Receiver.waits_at(self, gap: Int, before: Receiver, stream: Stream) -> B
     and every k in gap..stream.sent.size { @holds(k, stream) == before.holds(k, stream) }
 }
 
+// Whether the message with that number is held, and is either the next one or a reset.
 spec fn Receiver.can_release(self, sequence: Sequence, stream: Stream) -> Bool {
   n = stream.index(sequence)
   @holds(n, stream) and (n == @position(stream) or stream.sent[n].is_reset)
@@ -102,6 +104,59 @@ spec fn Receiver.released_run(
     and every k in 0..stream.sent.size {
       @holds(k, stream) == (before.holds(k, stream) and k >= @position(stream))
     }
+}
+
+// ## The bytes that `receive` is given
+// A receiver's own writer is the one whose stream it's reading.
+
+// What `before` has to become if the bytes are a whole message from its own writer. The records are
+// exact and in order, and unless it was skipping or had no room, it has lost nothing.
+spec fn Receiver.took_in(self, bytes: [u8], records: [Numbered], before: Receiver) -> Bool {
+  every stream: Stream, n: Size {
+    if before.is_own_message(bytes, n, stream) {
+      @has_returned(records, before, stream)
+        and if before.has_room_for(n, stream) and not before.is_skipping() {
+          @lost_nothing(n, records, before, stream)
+        }
+    }
+  }
+}
+
+// Such a message may only be refused as too old, and only if it's more than a window before the
+// last record.
+spec fn Receiver.may_refuse(self, bytes: [u8], as_too_old: Bool) -> Bool {
+  every stream: Stream, n: Size {
+    if @is_own_message(bytes, n, stream) { as_too_old and n + @window + 1 < @position(stream) }
+  }
+}
+
+spec fn Receiver.is_own_message(self, bytes: [u8], n: Size, stream: Stream) -> Bool {
+  @is_reading(stream) and stream.has_whole(n, bytes)
+}
+
+// Whether the bytes are only the start of a message from its own writer.
+spec fn Receiver.is_cut_short(self, bytes: [u8]) -> Bool {
+  any stream: Stream, n: Size { @is_reading(stream) and stream.has_cut(n, bytes) }
+}
+
+// Whether the bytes are a sound message from any writer with this schema, and its number is passed.
+spec fn Receiver.is_passed(self, bytes: [u8]) -> Bool {
+  any stream: Stream, n: Size { @is_passed_message(bytes, n, stream) }
+}
+
+// The same, and it can't be from the writer of the latest reset.
+spec fn Receiver.is_from_restart(self, bytes: [u8]) -> Bool {
+  any stream: Stream, n: Size {
+    @is_passed_message(bytes, n, stream)
+      and @last is some(last)
+      and @returned.shows_restart(stream.stamp(n), bytes, last.sequence)
+  }
+}
+
+spec fn Receiver.is_passed_message(self, bytes: [u8], n: Size, stream: Stream) -> Bool {
+  stream.is_sound(@schema)
+    and stream.has_whole(n, bytes)
+    and not message.is_ahead(stream.sequence(n), @last?.sequence)
 }
 
 // Whether message n can arrive without more than a window being held.
