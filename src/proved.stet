@@ -2,9 +2,10 @@
 // it.
 
 import json
-import ./message { ResetInterval, Sequence, Stamp }
+import ./message { ResetInterval, Sequence }
 import ./reader { Reader }
 import ./schema { Field, Schema, Value }
+import ./stream { Entry, write_all }
 import ./writer { Writer }
 
 // ## A saved schema
@@ -22,9 +23,6 @@ pub fn saved_schema_is_the_same(schema: Schema) -> Bool {
 }
 
 // ## A whole stream
-
-// A record to write, and whether a reset is requested just before it.
-pub data Entry { record: List<Value>, requests_reset: Bool }
 
 // What reaches the reader.
 pub type Arrival =
@@ -57,30 +55,13 @@ pub fn stream_is_read_exactly(
 
   claim succeeds and result
 
-  var writer = Writer.new(schema, reset_every, first)
-  var messages = List<List<u8>>(), is_reset = List<Bool>(), last_reset = 0
-  for n, entry in entries {
-    invariant messages.size == n and is_reset.size == n and 0 <= last_reset <= n
-    invariant writer.next_sequence == numbered(first, n)
-    invariant writer.messages_before_reset()
-      == if n == 0 { 0 } else { last_reset + reset_every - n }
-    invariant if n > 0 { writer.last_record() == entries[n - 1].record }
-    invariant every k in 0..n { is_sent(messages[k], schema, first, entries, k, is_reset[k]) }
-
-    // Resets are counted here from the requirements, and not asked of the writer.
-    is_reset.push(n == 0 or entry.requests_reset or n - last_reset == reset_every)
-    if is_reset[n] { last_reset = n }
-
-    if entry.requests_reset { writer.reset() }
-    messages.push(writer.write(entry.record))
-  }
-
+  stream = write_all(schema, reset_every, first, entries)
   var reader = Reader.new(schema), yielded: Size? = none, is_misled = false
   for arrival in arrivals {
     invariant is_misled
       or if yielded is some(k) {
         k < entries.size
-          and reader.sequence == numbered(first, k)
+          and reader.sequence == stream.sequence(k)
           and reader.record() is some(record)
           and record == entries[k].record
       } else {
@@ -88,23 +69,22 @@ pub fn stream_is_read_exactly(
       }
 
     match arrival {
-      :whole(n) => if is_misled and not is_reset[n] {
-        _ = yields(edit reader, messages[n])
-      } else if is_reset[n] or (yielded is some(k) and n == k + 1) {
-        if reader.read(messages[n]) != entries[n].record { return false }
+      :whole(n) => if is_misled and not stream.sent[n].is_reset {
+        _ = yields(edit reader, stream.sent[n].bytes)
+      } else if stream.sent[n].is_reset or (yielded is some(k) and n == k + 1) {
+        if reader.read(stream.sent[n].bytes) != entries[n].record { return false }
         (yielded, is_misled) = (n, false)
       } else {
-        if reader.read(messages[n]) is not none { return false }
+        if reader.read(stream.sent[n].bytes) is not none { return false }
         yielded = none
       }
       :cut_short(n, size) => {
-        part = messages[n][..min(size, messages[n].size - 1)]
+        bytes = stream.sent[n].bytes
+        part = bytes[..min(size, bytes.size - 1)]
 
         // This message was predicted from what the reader holds, unless it's out of sequence.
-        spec stamp = Stamp { sequence: numbered(first, n), is_reset: is_reset[n] }
-        spec previous = message.basis(stamp, entries[max(n - 1, 0)].record)
         prove is_misled
-          or reader.is_cut_message(part, messages[n], stamp, previous, entries[n].record)
+          or reader.is_cut_message(part, bytes, stream.stamp(n), stream.basis(n), entries[n].record)
 
         has_yielded = yields(edit reader, part)
         if has_yielded and not is_misled { return false }
@@ -147,23 +127,4 @@ fn refuses(edit reader: Reader, reset: ForeignReset) -> Bool {
   bytes = writer.write(reset.record)
   _ = reader.read(bytes) catch problem { return problem == :other_schema }
   false
-}
-
-// The sequence number of message n.
-internal spec fn numbered(first: Sequence, n: Size) -> Sequence { (first + n) % (1 << 63) }
-
-// Whether the bytes are message n.
-spec fn is_sent(
-  bytes: [u8],
-  schema: Schema,
-  first: Sequence,
-  entries: [Entry],
-  n: Size,
-  is_reset: Bool,
-) -> Bool {
-  require n < entries.size
-
-  stamp = Stamp { sequence: numbered(first, n), is_reset }
-  previous = message.basis(stamp, entries[max(n - 1, 0)].record)
-  (n > 0 or is_reset) and message.is_message(bytes, schema, stamp, previous, entries[n].record)
 }

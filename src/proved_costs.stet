@@ -4,8 +4,8 @@
 import leb128
 import ../predictable
 import ./message { ResetInterval, Sequence }
-import ./proved { numbered }
 import ./schema { Field, Schema, Value }
+import ./stream { nth_sequence }
 import ./trainer { record_cost, sample_cost }
 import ./writer { Writer }
 
@@ -62,7 +62,7 @@ fn stream_size(
 
   var writer = Writer.new(schema, reset_every, first), out = List<u8>()
   for n, record in sample {
-    invariant writer.next_sequence == numbered(first, n)
+    invariant writer.next_sequence == nth_sequence(first, n)
     invariant writer.messages_before_reset()
       == if n % reset_every == 0 { 0 } else { reset_every - n % reset_every }
     invariant if n > 0 { writer.last_record() == sample[n - 1] }
@@ -89,7 +89,7 @@ pub spec fn headers_size(
 ) -> Int {
   if count == 0 { return 0 }
   n = count - 1
-  stamp = 2 * numbered(first, n)
+  stamp = 2 * nth_sequence(first, n)
   headers_size(field_count, n, reset_every, first)
     + field_count.ceil_div(8)
     + if n % reset_every == 0 {

@@ -2,11 +2,9 @@
 // can't import it.
 
 import ./message { ResetInterval, Sequence }
-import ./proved { Entry }
 import ./receiver { BadSequence, Numbered, Receiver, Window, position_after }
 import ./schema { Schema }
-import ./stream { Sent, Stream }
-import ./writer { Writer }
+import ./stream { Entry, Stream, write_all }
 
 // How many numbers are ahead of the last record's. This comes from README.md, and not from the code
 // that the laws check.
@@ -266,37 +264,4 @@ fn is_any_missing(receiver: Receiver, count: Int, first: Sequence) -> Bool {
   }
 
   false
-}
-
-// Resets are counted here from the requirements, and not asked of the writer.
-fn write_all(
-  schema: Schema,
-  reset_every: ResetInterval,
-  first: Sequence,
-  entries: [Entry],
-) -> Stream {
-  proved require every entry in entries { schema.accepts(entry.record) }
-
-  claim succeeds and result.is_sound(schema)
-  claim succeeds and result.first == first and result.sent.size == entries.size
-  claim succeeds and every n, entry in entries { result.sent[n].record == entry.record }
-
-  var writer = Writer.new(schema, reset_every, first)
-  var stream = Stream { first, sent: [] }, last_reset = 0
-  for n, entry in entries {
-    invariant stream.first == first and stream.sent.size == n and 0 <= last_reset <= n
-    invariant writer.next_sequence == stream.sequence(n)
-    invariant writer.messages_before_reset()
-      == if n == 0 { 0 } else { last_reset + reset_every - n }
-    invariant if n > 0 { writer.last_record() == entries[n - 1].record }
-    invariant every k in 0..n { stream.sent[k].record == entries[k].record }
-
-    is_reset = n == 0 or entry.requests_reset or n - last_reset == reset_every
-    if is_reset { last_reset = n }
-
-    if entry.requests_reset { writer.reset() }
-    stream.sent.push(Sent { bytes: writer.write(entry.record), is_reset, record: entry.record })
-  }
-
-  stream
 }

@@ -1,17 +1,59 @@
-// All that one writer sent, which is what the claims about a receiver are stated in terms of.
+// All that one writer sent. The laws and the claims about a receiver are stated in terms of this,
+// and nothing else uses it.
 
 import ./field_codec
-import ./message { Sequence, Stamp }
+import ./message { ResetInterval, Sequence, Stamp }
 import ./schema { Schema, Value }
+import ./writer { Writer }
 
 internal data Stream { first: Sequence, sent: List<Sent> }
 internal data Sent { bytes: List<u8>, is_reset: Bool, record: List<Value> }
 
-// The number of message n, and the other way around.
-internal spec fn Stream.sequence(self, n: Size) -> Sequence {
-  if @first + n > Int.max_value() { @first + n - (1 << 63) } else { @first + n }
+// A record to write, and whether a reset is requested just before it.
+pub data Entry { record: List<Value>, requests_reset: Bool }
+
+// What a new writer sends for the entries. Resets are counted here from the requirements, and not
+// asked of the writer.
+internal fn write_all(
+  schema: Schema,
+  reset_every: ResetInterval,
+  first: Sequence,
+  entries: [Entry],
+) -> Stream {
+  proved require every entry in entries { schema.accepts(entry.record) }
+
+  claim succeeds and result.is_sound(schema)
+  claim succeeds and result.first == first and result.sent.size == entries.size
+  claim succeeds and every n, entry in entries { result.sent[n].record == entry.record }
+
+  var writer = Writer.new(schema, reset_every, first)
+  var stream = Stream { first, sent: [] }, last_reset = 0
+  for n, entry in entries {
+    invariant stream.first == first and stream.sent.size == n and 0 <= last_reset <= n
+    invariant writer.next_sequence == stream.sequence(n)
+    invariant writer.messages_before_reset()
+      == if n == 0 { 0 } else { last_reset + reset_every - n }
+    invariant if n > 0 { writer.last_record() == entries[n - 1].record }
+    invariant every k in 0..n { stream.sent[k].record == entries[k].record }
+
+    is_reset = n == 0 or entry.requests_reset or n - last_reset == reset_every
+    if is_reset { last_reset = n }
+
+    if entry.requests_reset { writer.reset() }
+    stream.sent.push(Sent { bytes: writer.write(entry.record), is_reset, record: entry.record })
+  }
+
+  stream
 }
 
+// The number of message n, in a stream that starts from `first`.
+internal spec fn nth_sequence(first: Sequence, n: Size) -> Sequence {
+  if first + n > Int.max_value() { first + n - (1 << 63) } else { first + n }
+}
+
+internal spec fn Stream.sequence(self, n: Size) -> Sequence { nth_sequence(@first, n) }
+
+// How many messages come before the one with this number.
 internal spec fn Stream.index(self, sequence: Sequence) -> Int {
   if sequence < @first { sequence - @first + (1 << 63) } else { sequence - @first }
 }
