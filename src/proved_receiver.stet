@@ -41,27 +41,25 @@ pub fn records_are_exact_and_in_order(
 
   stream = write_all(schema, reset_every, first, entries)
   var receiver = Receiver.new(schema, window), due = 0
-  var skipped = 0  // How many messages come up to and including the furthest that was skipped.
+  var after_skips = 0  // The index of the message after the furthest that was skipped.
   for event in events {
     invariant receiver.is_reading(stream) and receiver.position(stream) == due
-    invariant receiver.window == window and skipped <= receiver.first_awaited(stream)
+    invariant receiver.window == window and after_skips <= receiver.first_awaited(stream)
 
-    if is_any_missing(receiver, skipped, first) { return false }
+    if is_any_missing(receiver, after_skips, first) { return false }
 
-    released: List<Numbered> = match event {
-      :whole(n) => receiver.receive(stream.sent[n].bytes) catch BadSequence.too_old {
-        if due - 1 - n <= window { return false }
-        continue
+    released = happen(edit receiver, event, stream) catch problem {
+      is_allowed = match event {
+        :whole(n) => problem is BadSequence(:too_old) and due - 1 - n > window
+        :cut_short(_, _) => true
+        :give_up | :skip_through(_) => false
       }
-      :cut_short(n, size) => {
-        bytes = stream.sent[n].bytes
-        prove stream.has_cut(n, bytes[..min(size, bytes.size - 1)])
-        _ = receiver.receive(bytes[..min(size, bytes.size - 1)]) catch _ { continue }
-        return false
-      }
-      :give_up => receiver.give_up()
-      :skip_through(sequence) => receiver.skip_through(sequence)
+
+      if not is_allowed { return false }
+      continue
     }
+
+    if event is :cut_short(_, _) { return false }
 
     spec start = due
     for i, numbered in released {
@@ -70,17 +68,17 @@ pub fn records_are_exact_and_in_order(
       n = index_of(numbered.sequence, first)
       if n >= entries.size or numbered.record != entries[n].record { return false }
       if n < due or (n > due and not stream.sent[n].is_reset) { return false }
-      if n < skipped { return false }
+      if n < after_skips { return false }
       due = n + 1
     }
 
     if event is :skip_through(sequence) and due > 0 {
       n = index_of(sequence, first)
-      if n >= due and n - due < numbers_ahead { skipped = max(skipped, n + 1) }
+      if n >= due and n - due < numbers_ahead { after_skips = max(after_skips, n + 1) }
     }
   }
 
-  not is_any_missing(receiver, skipped, first)
+  not is_any_missing(receiver, after_skips, first)
 }
 
 // One writer writes the entries, and each message reaches a new receiver whole, once or more, in
@@ -177,7 +175,7 @@ pub fn restart_gives_a_clash(
     invariant identical(receiver.schema, schema)
     invariant due == 0 or stream.is_latest_reset(latest_reset, due)
 
-    released = happen(edit receiver, event, stream)
+    released = happen(edit receiver, event, stream) catch _ { continue }
     spec start = due
     for i, numbered in released {
       invariant due == position_after(released, i, start, stream)
@@ -212,19 +210,20 @@ pub fn restart_gives_a_clash(
   true
 }
 
-// Returns the records that an event releases, which are none if it fails.
+// Returns the records that an event releases, or fails as the receiver does.
 fn happen(edit receiver: Receiver, event: Event, stream: Stream) -> List<Numbered> {
   proved require receiver.is_reading(stream)
   proved require if event is :whole(n) | :cut_short(n, _) { n < stream.sent.size }
 
-  claim receiver.has_returned(result, old receiver, stream)
+  claim if succeeds { receiver.has_returned(result, old receiver, stream) }
+  claim if fails { identical(receiver, old receiver) }
   claim identical(receiver.schema, old receiver.schema)
 
   match event {
-    :whole(n) => receiver.receive(stream.sent[n].bytes) catch _ { [] }
+    :whole(n) => receiver.receive(stream.sent[n].bytes)
     :cut_short(n, size) => {
       bytes = stream.sent[n].bytes
-      receiver.receive(bytes[..min(size, bytes.size - 1)]) catch _ { [] }
+      receiver.receive(bytes[..min(size, bytes.size - 1)])
     }
     :give_up => receiver.give_up()
     :skip_through(sequence) => receiver.skip_through(sequence)
