@@ -277,7 +277,7 @@ On the eight-field feed in bench/main.stet, a message averages 12 bytes. Writing
 takes about 0.2 µs, and training on a million records about 4 s.
 
 ## What's proved
-**Reading** (src/proved.stet)
+**Reading** (src/proved_reader.stet)
 - However one writer's messages are lost, repeated or reordered, and whenever a reader with the same
   schema joins, each record that it yields is exactly the one that was written, absent values
   included.
@@ -332,7 +332,7 @@ takes about 0.2 µs, and training on a million records about 4 s.
   ending, then increment, then default.
 - A sample is refused just when one of its records doesn't fit the schema.
 
-**Schemas** (src/schema.stet and src/proved.stet)
+**Schemas** (src/schema.stet and src/proved_schema.stet)
 - `Schema.new` accepts just the fields whose names differ and whose rules suit their kinds.
 - Every schema's fingerprint, trained or not, is the CRC-32 of its names, kinds and rules, in order.
 - Fields that are saved as JSON read back as the same schema, with the same fingerprint, whether or

@@ -1,3 +1,5 @@
+import ./schema { Field }
+
 fn counter(step: Int) -> Schema {
   Schema.new([Field { name: "id", kind: :int, rule: :increment(step) }])
 }

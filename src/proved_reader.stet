@@ -1,28 +1,11 @@
-// The laws that span several calls. This file is only here for their proofs, and users can't import
-// it.
+// The law of a reader over a whole stream. This file is only here for its proof, and users can't
+// import it.
 
-import json
 import ./message { ResetInterval, Sequence }
 import ./reader { Reader }
-import ./schema { Field, Schema, Value }
+import ./schema { Schema, Value }
 import ./stream { Entry, write_all }
 import ./writer { Writer }
-
-// ## A saved schema
-
-// Any schema that's saved as JSON is read back with the same fields and the same fingerprint,
-// whether or not it's read strictly.
-pub fn saved_schema_is_the_same(schema: Schema) -> Bool {
-  claim succeeds and result
-
-  saved = json.encode(schema.fields)
-  fields = json.decode_strict<List<Field>>(saved)
-  if json.try_decode<List<Field>>(saved) != fields { return false }
-  loaded = Schema.new(fields)
-  loaded.fields == schema.fields and loaded.fingerprint == schema.fingerprint
-}
-
-// ## A whole stream
 
 // What reaches the reader.
 pub type Arrival =
