@@ -181,6 +181,8 @@ pub fn Receiver.skip_through(edit self, sequence: Sequence) -> List<Numbered> {
   while @nearest_reset() is some(reset) and not message.is_ahead(reset, sequence) {
     decreases @held.count()
     invariant @last is not none
+
+    // Each reset comes before any later gap, so the run that it starts stops there.
     invariant every stream: Stream, gap: Size {
       if (old self).has_gap(gap, stream) and stream.index(sequence) < gap {
         @waits_at(gap, old self, stream)

@@ -63,9 +63,7 @@ internal proof fn real_ending_can_end_text(previous: [u8], text: [u8], kept: Int
 
   claim ends_text(text[kept..], previous.size - kept)
 
-  start = to_boundary(text, kept)
   split_character_ends_in_both(previous, text, kept)
-  utf8_part(text, kept + start, text.size)
 }
 
 // How many bytes are left of a character that's cut at this place.

@@ -114,11 +114,8 @@ fn cheapest_rule(field: Field, changes: [Change]) -> Rule {
     invariant least == total_cost(best, changes) and best.suits(field.kind)
     invariant every k in 0..i { least <= total_cost(rules[k], changes) }
 
-    // Only a lower cost displaces the best so far, and the candidates come in order of preference.
+    // Only a lower cost displaces the best so far.
     invariant best == field.rule or least < total_cost(field.rule, changes)
-    invariant best == field.rule or every k in 0..rules.size {
-      if rank(rules[k]) < rank(best) { least < total_cost(rules[k], changes) }
-    }
 
     bytes = cost(rule, changes)
     if bytes < least { (best, least) = (rule, bytes) }
