@@ -45,5 +45,3 @@ None.
   that doesn't fit is ignored there, as it is for a passed number.
 - A skip is forgotten once a later record is returned. Its numbers are then just passed, and can be
   used again when the numbers wrap around to them.
-- Of two steps or two defaults that are equally cheap, the trainer takes the one that the sample
-  shows first.

@@ -1,10 +1,20 @@
 # predictable
-A Stet package that encodes a stream of similar records by leaving out every field that follows its
-rule, and learns the best rule for each field from samples. Each message starts with a bitmap of the
-fields that defied prediction, and carries only those. Periodic resets let late readers join, and a
-receiver puts a stream back in order when its messages are repeated, swapped or resent.
+This Stet package makes a stream of similar records small, by leaving out every field that could
+have been predicted. You give each field a rule, such as "one more than last time", or have a
+trainer learn the rules from a sample. Each message then carries only the fields that broke their
+rule.
 
-Add it with `stet add DIR feeds/predictable`, where DIR is this folder.
+A *writer* turns records into numbered messages, and a *reader* turns them back. Every so often the
+writer sends a *reset*, which depends on no earlier message, so that a reader can join late or
+recover from a loss. If messages can be repeated or swapped, use a *receiver* in place of the
+reader.
+
+Before you rely on it, read its [limits](#limits), [what's proved](#whats-proved) and
+[what's only tested](#whats-only-tested).
+
+## Writing and reading a stream
+In your own project, run `stet add DIR feeds/predictable`, where DIR is this folder. Then save this
+program as src/main.stet, and run it with `stet run src/main.stet`.
 
 ```stet
 import feeds/predictable { Field, Reader, Schema, Value, Writer }
@@ -45,12 +55,72 @@ order: ending
 note: default absent
 ```
 
-demo/main.stet goes further. It sends trained rules to a reader as JSON, joins late and loses a
-message. Build and run it with `stet build demo/main.stet -o tmp/demo && tmp/demo`.
+A longer example sends trained rules to a reader that joins late and loses a message. Run it from
+this folder with `stet run demo/main.stet`.
 
-## A feed on two lines
-A reader takes any message but the next one for a gap. So if a feed travels on two lines, or a link
-repeats or swaps messages, give them all to one receiver as they arrive.
+## The five rules
+A field's kind is `:int` (64 bits), `:text` or `:bytes`, and any value may be `:absent`. Send a
+decimal as its units, and a float as its bits.
+
+| Rule | Kinds | Predicts | Otherwise sends |
+|-|-|-|-|
+| `:default(value)` | any | that value, which may be `:absent` | the whole value |
+| `:copy`, if you name none | any | the previous value | the whole value |
+| `:increment(step)` | int | the previous number plus the step | the whole number |
+| `:difference` | int | the previous number | how far it moved |
+| `:ending` | text, bytes | the previous value | how many bytes to drop, and the new ending |
+
+The previous value is the one in the record just before, and in a reset it counts as absent. After
+an absent value, every rule but a default predicts another. A poor rule costs bytes, and never
+changes what's read.
+
+## The calls
+| Call | What it does |
+|-|-|
+| `Schema.new(fields)` | Fails if two fields share a name, or a rule doesn't suit its kind. |
+| `Writer.new(schema, reset_every = 100, first_sequence = 0)` | Starts a stream. Its first message is a reset. |
+| `writer.write(record)` | Returns the message. A record that doesn't fit the schema fails, and changes nothing. |
+| `writer.write_to(edit out, record)` | Appends the message to a buffer of yours. |
+| `writer.reset()` | Makes the next message a reset. |
+| `Reader.new(schema)` | Joins a stream at any point, and waits for a reset. |
+| `reader.read(message)` | Returns the record, or none while it waits. If it fails on a damaged message, it then waits for a reset. |
+| `reader.receive(message)`, then `reader.record()` | Does the same, and lends the record without copying it. |
+| `reader.sequence` | The last record's number, or none while it waits. A jump ahead shows how many were lost. |
+| `Receiver.new(schema, window)` | Joins a stream at any point, and holds up to `window` messages, which is at least 1. |
+| `receiver.receive(message)` | Returns the records that this releases, in order, each as a `Numbered { sequence, record }`. It fails with a `Damaged` or a `BadSequence`. |
+| `receiver.missing()` | Returns the numbers between the last and the furthest held that aren't held or skipped, in order, as `Run { first, count }`. Before there's a last, none are missing. |
+| `receiver.give_up()` | Goes on from each held reset in turn, and returns those records. Messages that are still ahead stay held. |
+| `receiver.skip_through(number)` | Stops waiting for that number and those before it, and returns the records that this releases. It still waits at later gaps. |
+| `train(schema, sample, reset_every = 100)` | Returns the schema with the cheapest rule for each field, counting the bytes in messages and not the rule's own size. In a tie, a field keeps its rule. |
+| `costs(schema, sample, reset_every = 100)` | Returns the bytes that each field takes under its rule. |
+
+## Saving a schema
+A writer and its readers need the same schema. Save `schema.fields` as JSON, and load it with
+`json.decode_strict`, which refuses an unknown key. Plain `json.decode` skips one, so `"Rule"` for
+`"rule"` would silently give copy.
+
+```stet
+import json
+import feeds/predictable { Field, Schema }
+
+fn load_schema(saved: Str) -> Schema { Schema.new(json.decode_strict<List<Field>>(saved)) }
+
+fn main() {
+  schema = Schema.new([Field { name: "id", kind: :int, rule: :increment(1) }])
+  saved = json.encode(schema.fields)
+  Console.print(saved)
+  Console.print("{load_schema(saved).fields[0].rule}")
+}
+```
+```text
+[{"name":"id","kind":"int","rule":{"increment":1}}]
+increment by 1
+```
+
+## Putting messages back in order
+A reader takes any message but the next one for a gap, unless it's a reset. It reads a repeated
+reset again, with any repeats that follow it in order, so records can come twice. If a feed travels
+on two lines, or a link repeats or swaps messages, give them all to one receiver as they arrive.
 
 ```stet
 import feeds/predictable { BadSequence, Field, Receiver, Schema, Writer }
@@ -102,179 +172,96 @@ gave up, record 5: [1005]
 gave up, record 6: [1006]
 ```
 
-The *last* is the last record that the receiver returned. Numbers wrap, so one is *ahead* if it's 1
-to 2^62 - 1 steps after the last, and otherwise *passed*. Before there's a last, all are ahead. The
-*latest reset* is the last reset whose record it returned. The first row that fits a message
-applies.
+The *last* is the last record that the receiver returned, and the *latest reset* is the last reset
+whose record it returned. Numbers wrap, so one is *ahead* if it's 1 to 2^62 - 1 steps after the
+last, and otherwise *passed*. Before there's a last, all are ahead. A message *clashes* in three
+cases:
+- It has the latest reset's number, however old that is, but other bytes.
+- It's a reset numbered after the latest reset, up to and including the last.
+- It has the number of a held message, or of a returned one that isn't yet too old, but other bytes.
+
+The first row that fits a message applies.
 
 | The message | What happens |
 |-|-|
-| Damaged, or another schema's reset | It fails as for a reader, and changes nothing, so another copy can take its place. |
-| It clashes: it has other bytes than the latest reset or a held or lately returned message with its number, or it's a reset numbered after the latest reset, up to and including the last | It fails with `:clash`, since the writer has probably restarted. All that's held is dropped, and every later message fails with `:clash`, even a damaged one. |
-| Passed, and more than a window before the last | It fails with `:too_old`, and changes nothing. |
-| A repeat, a skipped number, or any other passed number | It's ignored. |
-| The first reset to arrive, or directly after the last | It's released, and so are the held messages that follow it without a gap. |
-| Directly after the skipped numbers | A reset is released in the same way. Any other can't be read, so it's skipped too, and the receiver carries on after it. |
-| Any other, even a reset | It's held. If more than a window are then held, the receiver goes on from the nearest held reset, or if there's none, drops the message held longest. |
+| It's damaged, or is another schema's reset. | It fails as for a reader, and changes nothing, so another copy can take its place. |
+| It clashes. | It fails with `:clash`, since the writer has probably restarted. All that's held is dropped, and every later message fails with `:clash`, even a damaged one. |
+| It's passed, and more than a window before the last. | It fails with `:too_old`, and changes nothing. |
+| It's a repeat, or its number is skipped or passed. | It's ignored. |
+| It's the first reset to arrive, or directly follows the last. | It's released, and so are the held messages that follow it without a gap. |
+| It directly follows the skipped numbers. | A reset is released in the same way. Any other can't be read, so it's skipped too, and the receiver carries on after it. |
+| It's any other, even a reset. | It's held until it's released or passed. If more than a window are then held, the receiver goes on from the nearest held reset, or if there's none, drops the message held longest. |
 
-A held message is dropped once its number is passed. So is one whose damage can't be seen until its
-turn, which is an ending that doesn't fit the value before it. Nothing fails then, and another copy
-can take its place, but only after that turn. A sound copy that comes while the damaged one is still
-held has other bytes, so it's a clash, and so is everything after it.
-
-**A receiver needs whole messages with undamaged values and numbers, and those numbers must only go
-up.** One flipped bit can put a reset's number far ahead. If the receiver goes on from there, it
-returns that record under the wrong number, and the real messages then fail as too old, even the
-resets. So if every line keeps failing as too old for longer than the slowest one lags, start a new
-receiver, as the example does.
-
-If a writer restarts at or before the last, you get a clash by the time that it sends the latest
-reset's number, or at once if it starts after that. Its messages may fail as too old until then. But
-**a restart can still mislead a receiver,** if the message that would show it is lost, has the same
-bytes as the latest reset, or is another schema's reset. So a new writer should still start from
-higher numbers.
-
-**After a clash, start a new receiver only when no line or resend can still bring the old writer's
-messages.** On two lines, that's when the slower one brings the new writer's first message, and no
-resend is still on its way. Messages don't say who wrote them, and a new receiver has nothing to
-compare them with. So it would hold the old writer's late messages, and then read them as the new
-writer's, which gives wrong records.
-
-A receiver keeps only the held messages, the returned ones that aren't yet too old, the latest reset
-and the last record. A million short messages take under a second with a window of 100,000, or about
-2 s if each window is shuffled. Each record that it returns is a copy, and one call can return a
-window of them and one more.
-
-### Skipping what can't be resent
 Giving up abandons every gap before a held reset. If only some messages are gone for good, call
-`receiver.skip_through(number)`. It stops waiting for that number and those before it, and returns
-the records that this releases.
-
-```stet
-import feeds/predictable { Field, Receiver, Schema, Writer }
-
-fn main() {
-  schema = Schema.new([Field { name: "id", kind: :int, rule: :increment(1) }])
-  var writer = Writer.new(schema, reset_every: 5), receiver = Receiver.new(schema, window: 100)
-  sent = List.filled_by(11, n => writer.write([:int(1000 + n)]))
-  for n in [0, 1, 2, 3, 5, 6, 8, 9, 10] { _ = receiver.receive(sent[n]) }
-
-  // The sender says that 4 is gone, but 7 is on its way.
-  for next in receiver.skip_through(4) { Console.print("record {next.sequence}: {next.record}") }
-  for run in receiver.missing() { Console.print("missing {run.count} from {run.first}") }
-}
-```
-```text
-record 5: [1005]
-record 6: [1006]
-missing 1 from 7
-```
-
+`receiver.skip_through(number)`. The number may be missing, held or beyond the furthest held.
 1. It goes on from each held reset up to and including the number, as giving up does.
 2. Any numbers up to and including it that are still ahead are *skipped*, and their held messages
-   are dropped. A skipped number is never missing, and its record is never returned.
-3. It carries on after the number, and still waits at later gaps. Only a reset can be read after a
-   skipped number, so each message that comes before one is skipped too, once it has arrived.
+   are dropped. That doesn't move the last, from which *ahead* and *too old* are still measured.
+3. It carries on after the number, as the table says, and still waits at later gaps.
 
-The number may be missing, held or beyond the furthest held. A skip never fails, and takes time only
-for the held messages that it releases or drops. It does nothing before there's a last, after a
-clash, or if the number is passed or already skipped.
+A skip never fails, and takes time only for the held messages that it releases or drops.
 
-A skip can't be undone, and it doesn't move the last, from which *ahead* and *too old* are still
-measured. So check a number that the sender gives you. After a skip through one that's far too high,
-you get nothing until the stream passes it.
+## Limits
+**Damage**
+- You have to deliver whole messages. On TCP or in a file, put a length before each, as
+  `cursor.put_length_prefixed` does.
+- There's no checksum on the values or the sequence number, so any bytes that happen to be a sound
+  message are read as one. A flipped bit can give wrong records until the next real reset.
+- A receiver may not recover even then, since real messages can clash with the damaged one. Or it
+  may go on from a reset whose damaged number is far ahead, return that record under the wrong
+  number, and refuse even real resets as too old. If every line keeps failing as too old for longer
+  than the slowest one lags, start a new receiver, as the example does.
+- An ending that doesn't fit the value before it can't be seen until its message's turn. A receiver
+  then drops that message without failing, and another copy can take its place. But a sound copy
+  that comes while the damaged one is still held is a clash.
 
-## Rules
-A field's kind is `:int` (64 bits), `:text` or `:bytes`, and any value may be `:absent`. Send a
-decimal as its units, and a float as its bits.
+**Restarts**
+- When you restart or retrain, give the new writer a `first_sequence` above every number that the
+  stream has used, such as the old writer's `next_sequence`. Writers start from 0 by default, and
+  messages don't say who wrote them. So a reader that misses the new writer's first messages can
+  otherwise take it for the old one, and yield wrong records.
+- If a writer does restart at or before the last, a receiver gives a clash by the latest reset's
+  number, or at once if the writer starts after that. Its messages may fail as too old until then.
+  But you can still get wrong records if the message that would show the restart is lost, has the
+  same bytes as the latest reset, or is another schema's reset.
+- After a clash, start a new receiver only when no line or resend can still bring the old writer's
+  messages. On two lines, that's when the slower one brings the new writer's first message, and no
+  resend is on its way. Otherwise it would read the old writer's late messages as the new one's,
+  which gives wrong records.
 
-| Rule | Kinds | Predicts | Otherwise sends |
-|-|-|-|-|
-| `:default(value)` | any | that value, which may be `:absent` | the whole value |
-| `:copy`, if you name none | any | the previous value | the whole value |
-| `:increment(step)` | int | the previous number plus the step | the whole number |
-| `:difference` | int | the previous number | how far it moved |
-| `:ending` | text, bytes | the previous value | how many bytes to drop, and the new ending |
+**Schemas**
+- When you retrain, readers fail with `:other_schema` at each reset until they have the new schema.
+- Start a new stream when you add or remove fields. If that changes the size of the bitmap, an old
+  reader can't find the schema's fingerprint. It may wait with no error, or on rare occasions yield
+  a wrong record.
+- Two schemas share a fingerprint by chance about one time in four billion. Someone who chooses the
+  values in your sample can make it happen, through a trained default.
+- A trained default is a value from your sample, so look before you publish one. A field whose
+  values never repeat, such as a secret token, often gets one of them as its default.
+- Pass a saved schema's text on as it is. Some tools, such as JavaScript's `JSON.parse`, round a
+  default or a step beyond 2^53, such as a float's bits. The result can still load, but as another
+  schema.
 
-The previous value is the one in the record just before, and in a reset it counts as absent. After an
-absent value, every rule but a default predicts another. A poor rule costs bytes, and never changes
-what's read.
+**Numbers and memory**
+- A negative sequence number, or a window or interval below 1, panics where you pass it.
+- A skip can't be undone, so check a number that the sender gives you. After a skip through one
+  that's far too high, you get nothing until the stream passes it.
+- A receiver that joins late can fill its window before any reset comes, and drop a message that
+  overtook that reset. It then has a gap to fill, like any other.
+- Under `:ending`, each small message can add to a value, and nothing limits its size. If you don't
+  trust the sender, check the records, and start a new reader or receiver if a value is too long.
+- A receiver keeps only the held messages, the returned ones that aren't yet too old, the latest
+  reset and the last record. But each record that it returns is a copy, and one call can return a
+  window of them and one more, so small messages can take a lot of memory.
 
-## Saving a schema
-Save `schema.fields` as JSON, and load it with `json.decode_strict`, which refuses an unknown key.
-Plain `json.decode` skips one, so `"Rule"` for `"rule"` would silently give copy.
+## Format and speed
+A message is a bitmap of the fields that are sent, a varint with the sequence number and a reset
+flag, the schema's fingerprint if it's a reset, and then those fields. The tops of src/message.stet
+and src/field_codec.stet give the bytes.
 
-```stet
-import json
-import feeds/predictable { Field, Schema }
-
-fn load_schema(saved: Str) -> Schema { Schema.new(json.decode_strict<List<Field>>(saved)) }
-
-fn main() {
-  schema = Schema.new([Field { name: "id", kind: :int, rule: :increment(1) }])
-  saved = json.encode(schema.fields)
-  Console.print(saved)
-  Console.print("{load_schema(saved).fields[0].rule}")
-}
-```
-```text
-[{"name":"id","kind":"int","rule":{"increment":1}}]
-increment by 1
-```
-
-**Some tools round large numbers in JSON.** JavaScript's `JSON.parse`, for one, may change a default
-or a step beyond 2^53, such as a float's bits. The result can still load, but as another schema, and
-a reader then fails with `:other_schema`. So pass the saved text on as it is.
-
-## Calls
-| Call | What it does |
-|-|-|
-| `Schema.new(fields)` | Fails if two fields share a name, or a rule doesn't suit its kind. `schema.fields` can be saved as JSON. |
-| `Writer.new(schema, reset_every = 100, first_sequence = 0)` | Starts a stream. Its first message is a reset. |
-| `writer.write(record)` | Returns the message. A record that doesn't fit the schema fails, and changes nothing. |
-| `writer.write_to(edit out, record)` | Appends the message to a buffer of yours. |
-| `writer.reset()` | Makes the next message a reset. |
-| `Reader.new(schema)` | Joins a stream at any point, and waits for a reset. |
-| `reader.read(message)` | Returns the record, or none while it waits. If it fails on a damaged message, it then waits for a reset. |
-| `reader.receive(message)`, then `reader.record()` | Does the same, and lends the record without copying it. |
-| `reader.sequence` | The last record's number, or none while it waits. A jump ahead shows how many were lost. |
-| `Receiver.new(schema, window)` | Joins a stream at any point, and holds up to `window` messages, which is at least 1. |
-| `receiver.receive(message)` | Returns the records that this releases, in order, each as a `Numbered { sequence, record }`. It fails with a `Damaged` or a `BadSequence`. |
-| `receiver.missing()` | Returns the numbers between the last and the furthest held that aren't held or skipped, in order, as `Run { first, count }`. Before there's a last, none are missing. |
-| `receiver.give_up()` | Goes on from each held reset in turn, and returns those records. Messages that are still ahead stay held. |
-| `receiver.skip_through(number)` | Stops waiting for that number and those before it, and returns the records that this releases. It still waits at later gaps. |
-| `train(schema, sample, reset_every = 100)` | Returns the schema with the cheapest rule for each field, counting the bytes in messages and not the rule's own size. In a tie, a field keeps its rule. |
-| `costs(schema, sample, reset_every = 100)` | Returns the bytes that each field takes under its rule. |
-
-## What's left to you
-- **Deliver whole, undamaged messages.** On TCP or in a file, put a length before each, as
-  `cursor.put_length_prefixed` does. There's no checksum on the values or the sequence number. A
-  flipped bit can give a reader wrong records until the next reset. It can give a receiver wrong
-  records too, or stop it for good, so that you have to start a new one.
-- **Use a receiver if messages can be repeated or late.** To a reader, a repeat counts as a gap,
-  unless it's a reset. That's read again, with any repeats that follow it in order, so records can
-  come twice.
-- **Limit the size of values, if you don't trust the sender.** Under `:ending`, each small message
-  can add to a value, and neither a reader nor a receiver sets a limit. Check the records, and start
-  a new one if a value is too long.
-- **When you restart or retrain, give the new writer a `first_sequence` above every number that the
-  stream has used,** such as the old writer's `next_sequence`. Writers start from 0 by default, and
-  there's no stream id. So otherwise a reader that misses its first messages can take it for the
-  old writer, and yield wrong records. So can a receiver, if the message that would show the restart
-  is lost, has the same bytes, or is another schema's reset.
-- **Give readers the new schema when you retrain.** Until then, they fail with `:other_schema` at
-  each reset. A trained default is a value from your sample, so look before you publish one.
-- **Start a new stream when you add or remove fields.** If that changes the size of the bitmap, an
-  old reader can't find the fingerprint. It may wait with no error, or on rare occasions yield a
-  wrong record.
-
-## The format
-A message is the bitmap, a varint with the sequence number and a reset flag, a CRC-32 of the schema
-if it's a reset, and then the fields that are sent. The tops of src/message.stet and
-src/field_codec.stet give the bytes.
-
-On the eight-field feed in bench/main.stet, a message averages 12 bytes. Writing or receiving one
-takes about 0.2 µs, and training on a million records about 4 s.
+On the eight-field feed in bench/main.stet, a message averages 12 bytes. Writing or reading one
+takes about 0.2 µs, and training on a million records about 4 s. A receiver with a window of 100,000
+takes under a second for a million short messages, or about 2 s if each window is shuffled.
 
 ## What's proved
 **Reading** (src/proved_reader.stet)
@@ -338,40 +325,24 @@ takes about 0.2 µs, and training on a million records about 4 s.
 - Fields that are saved as JSON read back as the same schema, with the same fingerprint, whether or
   not they're loaded strictly.
 
-### Where the proofs stop
-- Bytes that happen to be a sound reset or next message are read as one, and a reader may then be
-  wrong until a real reset. A receiver may not recover even then, since it can refuse real resets as
-  too old or as a clash. Such bytes can come from a flipped bit, a second writer, or a schema whose
-  bitmap is of another size.
-- A negative sequence number, or a window or interval below 1, panics where you pass it. So check a
-  sender's number before you skip through it.
-- A receiver that joins late can fill its window before any reset comes, and drop a message that
-  overtook that reset. It then has a gap to fill, like any other.
-- Two schemas share a fingerprint by chance about one time in four billion. Someone who chooses the
-  values in your sample can make it happen, through a trained default.
-- The proofs about training and schemas cover the calls that return. That those never panic or hang
-  is only tested, with samples of up to 500,000 records or 50,001 fields.
-
-### What's only tested
-- That the JSON, the fingerprints and the messages stay as they are from one version to the next.
-  tests/saved.tests pins each rule with each kind, and tests/model.tests is a second, plain version
-  of the format.
-- That loading a schema strictly refuses an unknown key (demo/main.tests).
-- Which failure is reported for a cut or otherwise damaged message, a bad record or a bad schema,
-  and that damage such as bytes left over, a spare bit or invalid text is refused at all.
-- That a receiver gets going after it joins late or loses a message: which records are released by
-  giving up, by a skip or by a full window, and that later ones keep coming. The proofs only say
-  that those it does return are right.
-- A receiver's other rules: that `missing` lists exactly the gaps, what a full window drops, just
-  which messages are too old or a clash, that a message with a skipped number is ignored, and what
-  it does with other damage or with two writers' messages mixed. tests/receiver_model.tests is a
-  second, plain version of the whole receiver, and is run both with and without skips.
-- That a receiver forgets the messages that are too old, and its speed (test/large_window.stet).
-- That a reader's `receive` is no slower when earlier messages have built up a long value. Its
-  `read` is, and so is a receiver, since they copy the record.
-- That a restarted or retrained writer never misleads a reader, if its numbers are above the old
-  one's.
-- That a waiting reader doesn't join a stream whose bitmap is of another size, unless that stream's
-  bytes hold the reader's own fingerprint.
-- Which of two equally cheap defaults or steps is suggested, and that the interval is 100 unless you
-  give one.
+## What's only tested
+- Training and making a schema never panic or hang, with up to 500,000 records or 50,001 fields.
+  Their proofs only cover the calls that return.
+- The JSON, the fingerprints and the messages stay as they are from one version to the next.
+  tests/saved.tests pins them, and tests/model.tests is a second, plain version of the format.
+- Loading a schema strictly refuses an unknown key.
+- Damage such as bytes left over, a spare bit or invalid text is refused. A damaged message, a bad
+  record and a bad schema each give the right failure.
+- A receiver gets going after it joins late or loses a message. Giving up, a skip and a full window
+  release the records that they should, and later ones keep coming.
+- A receiver follows its other rules, on what's missing, dropped, ignored, too old or a clash, even
+  with damage or with two writers' messages mixed. tests/receiver_model.tests is a second, plain
+  version of the whole receiver.
+- A receiver forgets the messages that are too old, and stays fast with a large window.
+- A reader's `receive` is no slower when earlier messages have built up a long value. Its `read` is,
+  and so is a receiver, since they copy the record.
+- A new writer whose numbers are above the old one's never misleads a reader.
+- A waiting reader doesn't join a stream whose bitmap is of another size, unless that stream's bytes
+  hold the reader's own fingerprint.
+- Of two equally cheap defaults or steps, the trainer suggests the one that the sample shows first.
+- The reset interval is 100 unless you give one.
