@@ -190,7 +190,7 @@ pub fn restart_gives_a_clash(
   // This many of the new writer's messages come before the last record's number. With any more, it
   // would have started ahead.
   behind = (i128(first) + due - 1 - restart.first).floor_mod(i128(1) << 63)
-  if due == 0 or behind > 1 << 62 { return true }
+  if due == 0 or behind > numbers_ahead + 1 { return true }
 
   later = write_all(schema, restart.reset_every, restart.first, restart.entries)
   spec before = receiver
